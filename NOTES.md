@@ -1,0 +1,18 @@
+# Notes
+
+## Open questions about the spec
+- **How long is a "long slide"?** The spec gives no number. Here each square of slope takes two
+  squares of run-up, and when the run-up is spent she stops where she is, and doesn't slide back.
+- **What counts as a visit?** Here it's stopping on a square that shares a side with the house.
+- **Does an empty sack end the game?** "While any remain" is read as no: she slides on, and her
+  stops leave nothing.
+
+## Rules that must always hold
+1. I slide in a straight line until something stops me, and never through a wall or over grit.
+2. Each stop on bare ice costs me exactly one scoop while I have any, and leaves one patch just
+   there. Nothing else costs a scoop or leaves grit.
+3. I can't get up an icy slope without a long enough slide.
+4. A neighbor comes out only after my visit, and walks only on unbroken grit and shelter.
+5. I win exactly when I've visited every neighbor and each of them can reach the bakery.
+6. Every town that I'm given can be won, by the solution that's recorded with it.
+7. Undo puts everything back as it was: me, the ice, the grit, my sack and my visits.
