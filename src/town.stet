@@ -1,0 +1,66 @@
+// The part of a town that never changes: its streets and buildings.
+import ./grid { Direction, Spot }
+
+pub type Ground = ice | slope(uphill: Direction) | shelter | bakery | house | obstacle
+
+pub fn Ground.is_solid(self) -> Bool { self is :house | :obstacle }
+pub fn Ground.is_sheltered(self) -> Bool { self is :shelter | :bakery }
+
+pub type Town {
+  pub readonly rows: List<List<Ground>>,
+  pub readonly bakery: Spot,
+  pub readonly houses: List<Spot>,
+}
+
+pub type MapError = unknown_symbol(Char) | uneven_rows | not_one_bakery | no_houses
+
+pub fn Town.new(take rows: List<List<Ground>>) -> Town {
+  if rows.any(row => row.size != rows[0].size) { fail MapError.uneven_rows }
+  [bakery] = find_all(rows, :bakery) else fail MapError.not_one_bakery
+  houses = find_all(rows, :house)
+  if houses.is_empty() { fail MapError.no_houses }
+  Town { rows, bakery, houses }
+}
+
+fn find_all(rows: [List<Ground>], wanted: Ground) -> List<Spot> {
+  var found = List<Spot>()
+  for y, row in rows {
+    for x, ground in row {
+      if ground == wanted { found.push(Spot { x, y }) }
+    }
+  }
+
+  found
+}
+
+// A slope's symbol points uphill.
+table ground_for(symbol: Char) -> Ground? {
+  '.'  => :ice
+  '^'  => :slope(:up)
+  'v'  => :slope(:down)
+  '<'  => :slope(:left)
+  '>'  => :slope(:right)
+  '='  => :shelter
+  'B'  => :bakery
+  'H'  => :house
+  '#'  => :obstacle
+  else => none
+}
+
+// Reads a map that has one word for each row, and one symbol for each square.
+pub fn Town.parse(map: Str) -> Town {
+  Town.new(map.words().map(word => word.char_list()
+    .map(symbol => { ground_for(symbol) else fail MapError.unknown_symbol(symbol) })))
+}
+
+pub fn Town.width(self) -> Size { @rows[0].size }
+pub fn Town.height(self) -> Size { @rows.size }
+
+// The town is walled in, so every square outside it is an obstacle.
+pub fn Town.ground(self, spot: Spot) -> Ground {
+  if 0 <= spot.y < @rows.size and 0 <= spot.x < @rows[spot.y].size {
+    @rows[spot.y][spot.x]
+  } else {
+    :obstacle
+  }
+}
