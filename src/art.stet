@@ -30,7 +30,7 @@ pub fn ground_sprite(ground: Ground, spot: Spot) -> Sprite {
     :ice => (["     ", "  .  "], snow)
     :slope(uphill) => (slope_rows(uphill), snow)
     :shelter => (["╥─╥─╥", "║ ║ ║"], :numbered(138))
-    :bakery => (["▞▚▞▚▞", "BUNS "], gold)
+    :bakery => (["BREAD", "▞▚▞▚▞"], gold)
     :house => ([" ▄█▄ ", "▐▄▄▄▌"], snow)
     :obstacle => ([" ▟█▙ ", "▝▀█▀▘"], :numbered(65))
   }
@@ -43,6 +43,27 @@ table slope_rows(uphill: Direction) -> [Str; 2] {
   :down  => [" v v ", " v v "]
   :left  => [" < < ", " < < "]
   :right => [" > > ", " > > "]
+}
+
+const grit_color: Color = :numbered(180)
+
+pub const grit = Sprite {
+  rows: ["░▒░▒░", "▒░▒░▒"],
+  style: Style { color: :numbered(137), background: grit_color },
+}
+
+// She stands on whatever is drawn `under` her.
+pub fn caretaker(under: Sprite) -> Sprite {
+  Sprite {
+    rows: [" \\@/ ", " / \\ "],
+    style: Style { ..under.style, color: :numbered(16), bold: true },
+  }
+}
+
+// She's drawn smaller in the bakery, so that its sign still shows.
+pub const caretaker_in_bakery = Sprite {
+  rows: ["BREAD", " \\@/ "],
+  style: Style { color: gold, background: :numbered(124), bold: true },
 }
 
 pub fn Sprite.draw(self, edit frame: Frame, spot: Spot) {

@@ -2,19 +2,38 @@
 
 pub data Spot { x: Int, y: Int }
 
-pub table Direction | dx: Int | dy: Int | arrow: Str {
-  up                | 0       | -1      | "↑"
-  down              | 0       | 1       | "↓"
-  left              | -1      | 0       | "←"
-  right             | 1       | 0       | "→"
+pub table Direction | letter: Char | arrow: Str {
+  up                | 'U'          | "↑"
+  down              | 'D'          | "↓"
+  left              | 'L'          | "←"
+  right             | 'R'          | "→"
 }
 
-pub fn Spot.next(self, direction: Direction) -> Spot {
-  Spot { x: @x + direction.dx, y: @y + direction.dy }
+pub fn Spot.next(self, direction: Direction) -> Spot { @ahead(direction, 1) }
+
+pub fn Spot.ahead(self, direction: Direction, count: Int) -> Spot {
+  match direction {
+    :up => Spot { x: @x, y: @y - count }
+    :down => Spot { x: @x, y: @y + count }
+    :left => Spot { x: @x - count, y: @y }
+    :right => Spot { x: @x + count, y: @y }
+  }
 }
 
 // Counts steps along rows and columns, so squares that share a side are 1 apart.
 pub fn Spot.distance(self, other: Spot) -> Int { (@x - other.x).abs() + (@y - other.y).abs() }
 
+// Reads moves that are written as letters, as in "UDLR".
+pub fn parse_moves(letters: Str) -> List<Direction>? {
+  var moves = List<Direction>()
+  for letter in letters.chars {
+    moves.push(try Direction.all.first_where(way => way.letter == letter))
+  }
+
+  moves
+}
+
+expect parse_moves("RU") is some(moves) and moves == [:right, :up]
+expect parse_moves("RX") is none
 expect Spot { x: 2, y: 2 }.next(:up) == Spot { x: 2, y: 1 }
 expect Spot { x: 2, y: 2 }.distance(Spot { x: 3, y: 0 }) == 3

@@ -9,6 +9,11 @@ fn screen_after(keys: Str) -> Text {
 }
 
 test "the screen shows the town and the keys" {
-  expect screen_after("").contains("BUNS")
+  expect screen_after("").contains("BREAD")
   expect screen_after("").contains("quit")
+}
+
+test "arrows, WASD and HJKL all slide" {
+  expect screen_after("").contains("Scoops: 3")
+  expect screen_after(each("\x1b[A", "w", "k")).contains("Scoops: 2")
 }

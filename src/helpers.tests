@@ -1,0 +1,21 @@
+// Shorthand for the tests.
+import ./grid { Spot }
+import ./position { Position }
+import ./town { Town }
+
+pub fn at(x: Int, y: Int) -> Spot { Spot { x, y } }
+
+pub fn town_of(map: Str) -> Town {
+  Town.parse(map) catch e { panic("bad map: {e}") }
+}
+
+// Returns the position after these moves, each of which has to be possible.
+pub fn played(map: Str, scoops: Size, moves: Str) -> Position {
+  town = town_of(map)
+  var current = Position.start(town, scoops)
+  for direction in grid.parse_moves(moves) else panic("bad moves") {
+    current = current.after(town, direction) else panic("she can't go {direction}")
+  }
+
+  current
+}
