@@ -10,10 +10,13 @@ pub type Position {
   pub readonly scoops: Size,
   // The patches, in the order that they were spilled.
   pub readonly grit: List<Spot> = [],
+  // The houses that she has stopped beside.
+  pub readonly visited: List<Spot> = [],
 }
 
 pub fn Position.start(town: Town, scoops: Size) -> Position {
   claim result.caretaker == town.bakery and result.scoops == scoops and result.grit.is_empty()
+  claim result.visited.is_empty()
 
   Position { caretaker: town.bakery, scoops }
 }
@@ -103,6 +106,13 @@ pub fn Position.after(self, town: Town, direction: Direction) -> Position? {
       and not town.ground(next.caretaker).is_solid()
   }
 
+  // A house is visited by stopping beside it, and stays visited.
+  claim if result is some(next) {
+    every house in town.houses {
+      next.visited.has(house) == (@visited.has(house) or house.distance(next.caretaker) == 1)
+    }
+  }
+
   slide = @slide(town, direction)
   if slide.length == 0 { return none }
 
@@ -112,5 +122,6 @@ pub fn Position.after(self, town: Town, direction: Direction) -> Position? {
     next.grit.push(slide.end)
   }
 
+  next.visited = town.houses.filter(house => @visited.has(house) or house.distance(slide.end) == 1)
   next
 }

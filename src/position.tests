@@ -52,3 +52,9 @@ test "a patch in the run-up ruins a climb" {
 test "a gritted slope needs no run-up" {
   expect played("B=>H ...#", 9, "DRU" + "L" + "R").caretaker == at(2, 0)
 }
+
+test "stopping beside a house is a visit, and sliding past it isn't" {
+  expect played("B... #H#H", 0, "R").visited == [at(3, 1)]
+  expect played("B... #H#H", 0, "RL").visited == [at(3, 1)]
+  expect played("B..H ##H#", 0, "R").visited == [at(3, 0), at(2, 1)]
+}
