@@ -1,6 +1,7 @@
 // Shorthand for the tests.
 import ./grid { Spot }
 import ./position { Position }
+import ./puzzle { Puzzle }
 import ./town { Town }
 
 pub fn at(x: Int, y: Int) -> Spot { Spot { x, y } }
@@ -18,4 +19,9 @@ pub fn played(map: Str, scoops: Size, moves: Str) -> Position {
   }
 
   current
+}
+
+pub fn puzzle_of(map: Str, scoops: Size, solution: Str) -> Puzzle {
+  moves = grid.parse_moves(solution) else panic("bad moves")
+  Puzzle.of(town_of(map), scoops, moves) else panic("that doesn't solve it")
 }

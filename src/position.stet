@@ -116,12 +116,12 @@ pub fn Position.after(self, town: Town, direction: Direction) -> Position? {
   slide = @slide(town, direction)
   if slide.length == 0 { return none }
 
-  var next = Position { ..self, caretaker: slide.end }
+  visited = town.houses.filter(house => @visited.has(house) or house.distance(slide.end) == 1)
+  var next = Position { caretaker: slide.end, scoops: @scoops, grit: copy @grit, visited }
   if slide.stopper is not :footing and @scoops > 0 {
     next.scoops -= 1
     next.grit.push(slide.end)
   }
 
-  next.visited = town.houses.filter(house => @visited.has(house) or house.distance(slide.end) == 1)
   next
 }

@@ -1,0 +1,24 @@
+import ./helpers { at, puzzle_of }
+
+fn hillside() -> Puzzle { puzzle_of("B..>.# =..### H#####", 3, "D") }
+
+test "undo turns grit back into ice, so a ruined climb works again" {
+  var game = Game.new(hillside())
+  for direction in [Direction.down, :right, :up, :left] { expect game.step(direction) }
+  expect game.position.slide(game.puzzle.town, :right).end == at(2, 0)
+
+  for _ in 0..4 { expect game.undo() }
+  expect game.position == game.puzzle.start() and not game.undo()
+  expect game.position.slide(game.puzzle.town, :right).end == at(4, 0)
+}
+
+test "undo retraces any moves, one at a time" (moves: List<Direction>) {
+  var game = Game.new(hillside()), before = List<Game>()
+  for direction in moves {
+    earlier = copy game
+    if game.step(direction) { before.push(earlier) }
+  }
+
+  for earlier in reverse before { expect game.undo() and game == earlier }
+  expect not game.undo()
+}

@@ -1,0 +1,12 @@
+import ./helpers { town_of }
+
+fn accepts(map: Str, scoops: Size, moves: Str) -> Bool {
+  Puzzle.of(town_of(map), scoops, grid.parse_moves(moves) else panic("bad moves")) is not none
+}
+
+test "a solution that wins is accepted" { expect accepts("B=.H", 1, "RR") }
+
+test "a solution is refused if it stops short, runs out of grit or walks into a wall" {
+  (scoops, moves) = each((1, ""), (1, "R"), (0, "RR"), (1, "URR"))
+  expect not accepts("B=.H", scoops, moves)
+}
