@@ -1,15 +1,33 @@
 // The state of the interface, and what the player can do to it.
+import ./game { Game }
 import ./grid { Direction }
-import ./position { Position }
+import ./puzzle { Puzzle }
 import ./town { Town }
 
-pub type App { pub readonly town: Town, pub readonly position: Position }
+pub type App {
+  pub readonly game: Game,
+  // A remark on the last key, or nothing.
+  pub readonly notice: Text = "",
+}
 
 pub fn App.new() -> App {
-  streets = Town.parse("..H.. ..... B=..#") catch _ { panic("the map is valid") }
-  App { town: streets, position: Position.start(streets, 3) }
+  streets = Town.parse("..... ..... B=.H#") catch _ { panic("the map is valid") }
+  App { game: Game.new(Puzzle.of(streets, 3, [:right, :right]) else panic("that solves it")) }
 }
 
 pub fn App.step(edit self, direction: Direction) {
-  if @position.after(@town, direction) is some(next) { @position = next }
+  if @game.is_won() { return }
+  slide = @game.position.slide(@game.puzzle.town, direction)
+  _ = @game.step(direction)
+  @notice = if slide.stopper is :steepness {
+    "Too steep! Each square of slope takes two squares of run-up."
+  } else {
+    ""
+  }
 }
+
+pub fn App.undo(edit self) {
+  @notice = if @game.undo() { "" } else { "There's nothing to undo." }
+}
+
+pub fn App.restart(edit self) { self = App { game: Game.new(@game.puzzle) } }

@@ -2,6 +2,7 @@
 // color.
 import extra/tui { Color, Frame, Style }
 import ./grid { Direction, Spot }
+import ./neighbors { Person }
 import ./town { Ground }
 
 pub const square_columns = 5
@@ -10,17 +11,20 @@ pub const square_rows = 2
 pub data Sprite { rows: [Str; 2], style: Style }
 
 const snow: Color = :numbered(255)
-pub const gold: Color = :numbered(220)
+const ink: Color = :numbered(16)
+const night: Color = :numbered(236)
+const gold: Color = :numbered(220)
+pub const sand: Color = :numbered(180)
 
 // Ice is checkered, so that a run-up is easy to count.
-pub fn backdrop(ground: Ground, spot: Spot) -> Color {
+fn backdrop(ground: Ground, spot: Spot) -> Color {
   is_even = (spot.x + spot.y) % 2 == 0
   match ground {
     :ice => :numbered(if is_even { 153 } else { 189 })
     :slope(_) => :numbered(if is_even { 74 } else { 75 })
     :shelter => :numbered(95)
     :bakery => :numbered(124)
-    :house | :obstacle => :numbered(236)
+    :house | :obstacle => night
   }
 }
 
@@ -45,11 +49,9 @@ table slope_rows(uphill: Direction) -> [Str; 2] {
   :right => [" > > ", " > > "]
 }
 
-const grit_color: Color = :numbered(180)
-
 pub const grit = Sprite {
   rows: ["░▒░▒░", "▒░▒░▒"],
-  style: Style { color: :numbered(137), background: grit_color },
+  style: Style { color: :numbered(137), background: sand },
 }
 
 // She stands on whatever is drawn `under` her.
@@ -67,7 +69,46 @@ pub const caretaker_in_bakery = Sprite {
 }
 
 pub fn Sprite.draw(self, edit frame: Frame, spot: Spot) {
-  for row, text in @rows {
-    frame.put(spot.x * square_columns, spot.y * square_rows + row, text, @style)
-  }
+  for row, text in @rows { put(edit frame, spot, 0, row, text, @style) }
+}
+
+// Writes at a column and row within a square.
+fn put(edit frame: Frame, spot: Spot, column: Int, row: Int, text: Str, style: Style) {
+  frame.put(spot.x * square_columns + column, spot.y * square_rows + row, text, style)
+}
+
+pub fn coat(person: Person) -> Style { Style { color: ink, background: person.color, bold: true } }
+
+// The door has its owner's initial, until the visit puts a tick there.
+pub fn draw_house(edit frame: Frame, spot: Spot, person: Person, is_visited: Bool) {
+  put(edit frame, spot, 0, 0, "▗▟█▙▖", Style { color: snow, background: night })
+  put(
+    edit frame,
+    spot,
+    0,
+    1,
+    if is_visited { "▌{person.initial()} ✓▐" } else { "▌ {person.initial()} ▐" },
+    Style { ..coat(person), color: night },
+  )
+}
+
+pub fn draw_neighbor(edit frame: Frame, spot: Spot, person: Person) {
+  put(edit frame, spot, 1, 0, "({person.initial()})", coat(person))
+  put(edit frame, spot, 1, 1, "/ \\", coat(person))
+}
+
+// In a crowd, each neighbor is only an initial, in a corner of their own.
+pub fn draw_badge(edit frame: Frame, spot: Spot, person: Person, corner: Size) {
+  put(
+    edit frame,
+    spot,
+    corner % 2 * (square_columns - 1),
+    1 - corner / 2,
+    person.initial(),
+    coat(person),
+  )
+}
+
+pub fn draw_landing(edit frame: Frame, spot: Spot, direction: Direction, under: Sprite) {
+  put(edit frame, spot, 2, 1, direction.arrow, Style { ..under.style, color: ink, bold: true })
 }

@@ -1,9 +1,21 @@
 // What the screen shows, and what each key does.
 import extra/term_ui as ui
-import extra/tui { Key }
+import extra/tui { Key, Run, Style }
 import ./app { App }
+import ./art
 import ./board
+import ./game { Game }
 import ./grid { Direction }
+import ./neighbors { Neighbor }
+
+const sidebar_columns = 22
+const sidebar_gap = 2
+
+// The title, a gap, two rows for the message, and the keys.
+const rows_around_board = 5
+
+const bold = Style { bold: true }
+const dim = Style { dim: true }
 
 table keys_for(direction: Direction) -> [Key; 3] {
   :up    => [:up, :char('w'), :char('k')]
@@ -13,12 +25,90 @@ table keys_for(direction: Direction) -> [Key; 3] {
 }
 
 pub fn show(edit app: App) {
-  ui.canvas((edit frame) => board.draw(edit frame, app))
-  ui.label("Scoops: {app.position.scoops}")
+  ui.with_size((columns, rows) => screen(app, columns, rows))
+  handle_keys(edit app)
+}
+
+fn handle_keys(edit app: App) {
   for direction in Direction.all {
     if keys_for(direction).any(key => ui.is_pressed(key)) { app.step(direction) }
   }
 
-  if ui.is_pressed(:char('q'), help: "quit") { ui.quit() }
-  ui.key_help()
+  if ui.is_pressed(:char('u')) or ui.is_pressed(:char('z')) or ui.is_pressed(:backspace) {
+    app.undo()
+  }
+
+  if ui.is_pressed(:char('r')) { app.restart() }
+  if ui.is_pressed(:char('q')) { ui.quit() }
+}
+
+fn screen(app: App, columns: Size, rows: Size) {
+  (board_columns, board_rows) = board.size(app.game)
+  needed_columns = board_columns + sidebar_gap + sidebar_columns
+  needed_rows = board_rows + rows_around_board
+  if columns < needed_columns or rows < needed_rows {
+    return ui.text(
+      "This town needs a window of {needed_columns} by {needed_rows}. Enlarge it, or press q to quit."
+    )
+  }
+
+  folk = neighbors.all(app.game)
+  ui.label("The Leaking Grit Sack", style: bold, align: :center)
+  ui.spacer()
+  ui.row(() => {
+    ui.spacer()
+    ui.canvas(
+      :fixed(board_columns),
+      :fixed(board_rows),
+      (edit frame) => board.draw(edit frame, app.game, folk),
+    )
+    ui.column(
+      width: :fixed(sidebar_gap + sidebar_columns),
+      padding: (1, 0),
+      () => sidebar(app.game, folk),
+    )
+    ui.spacer()
+  })
+
+  ui.spacer()
+  ui.column(height: :fixed(2), () => message(app))
+  key_line()
+}
+
+fn sidebar(game: Game, folk: [Neighbor]) {
+  scoops = game.position.scoops
+  ui.label(" Scoops: {scoops}", style: bold)
+  ui.styled_text([
+    Run { text: " " + "●".repeat(scoops), style: Style { color: art.sand } },
+    Run { text: "○".repeat(game.position.grit.size), style: dim },
+  ])
+  ui.label(" Moves: {game.past.size} (par {game.puzzle.solution.size})")
+  ui.label("")
+  for neighbor in folk {
+    ui.styled_text([
+      Run { text: " " },
+      Run { text: " {neighbor.person.name} ".pad_end(7), style: art.coat(neighbor.person) },
+      Run {
+        text: " {neighbor.status.words}",
+        style: Style { dim: neighbor.status is :indoors, bold: neighbor.status is :arrived },
+      },
+    ])
+  }
+}
+
+fn message(app: App) {
+  if app.game.is_won() {
+    ui.text("Warm bread for everyone!", style: Style { color: :green, bold: true }, align: :center)
+  } else {
+    ui.text(app.notice, style: Style { color: :yellow }, align: :center)
+  }
+}
+
+fn key_line() {
+  keys = [("arrows", "slide"), ("u", "undo"), ("r", "restart"), ("q", "quit")]
+  runs = keys.flat_map(((key, action)) => [
+    Run { text: " {key} ", style: bold },
+    Run { text: "{action} ", style: dim },
+  ])
+  ui.styled_text(runs, align: :center)
 }

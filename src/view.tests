@@ -1,8 +1,8 @@
 // A Session runs the view with no terminal.
 
 // Returns the text on the screen after these keys are typed.
-fn screen_after(keys: Str) -> Text {
-  var app = App.new(), session = ui.Session.new((80, 24))
+fn screen_after(keys: Str, size: (Int, Int) = (80, 24)) -> Text {
+  var app = App.new(), session = ui.Session.new(size)
   session.send_keys(keys)
   frame = session.render((edit provider) => with ui.View = edit provider { show(edit app) })
   frame.text()
@@ -16,4 +16,20 @@ test "the screen shows the town and the keys" {
 test "arrows, WASD and HJKL all slide" {
   expect screen_after("").contains("Scoops: 3")
   expect screen_after(each("\x1b[A", "w", "k")).contains("Scoops: 2")
+}
+
+test "the last visit wins, and then she stays put" {
+  expect screen_after("d").contains("not visited")
+  expect screen_after("dd").contains("at the bakery") and screen_after("dd").contains("Warm bread")
+  expect screen_after("dda") == screen_after("dd")
+}
+
+test "undo and restart put the screen back" {
+  expect screen_after("wd" + each("u", "z", "\x7f")) == screen_after("w")
+  expect screen_after("ddr") == screen_after("")
+  expect screen_after("u").contains("nothing to undo")
+}
+
+test "a window that's too small says so" {
+  expect screen_after("", (40, 8)).contains("needs a window")
 }
