@@ -1,6 +1,7 @@
 // The state of the interface, and what the player can do to it.
 import ./game { Game }
 import ./grid { Direction }
+import ./hint
 import ./puzzle { Puzzle }
 import ./town { Town }
 
@@ -31,3 +32,13 @@ pub fn App.undo(edit self) {
 }
 
 pub fn App.restart(edit self) { self = App { game: Game.new(@game.puzzle) } }
+
+pub fn App.give_hint(edit self) {
+  if @game.is_won() { return }
+  @notice = match hint.for_game(@game) {
+    :go(direction) => "Try {direction.name} {direction.arrow}"
+    :dead_end(undos) => "There's no way to win from here. Undo {undos.with_noun("move", "moves")} to get back on track."
+    :unsure(undos) =>
+      "It's hard to tell from here. Undo {undos.with_noun("move", "moves")} to get back on track."
+  }
+}

@@ -39,6 +39,7 @@ fn handle_keys(edit app: App) {
   }
 
   if ui.is_pressed(:char('r')) { app.restart() }
+  if ui.is_pressed(:char('t')) { app.give_hint() }
   if ui.is_pressed(:char('q')) { ui.quit() }
 }
 
@@ -105,7 +106,7 @@ fn message(app: App) {
 }
 
 fn key_line() {
-  keys = [("arrows", "slide"), ("u", "undo"), ("r", "restart"), ("q", "quit")]
+  keys = [("arrows", "slide"), ("u", "undo"), ("r", "restart"), ("t", "tip"), ("q", "quit")]
   runs = keys.flat_map(((key, action)) => [
     Run { text: " {key} ", style: bold },
     Run { text: "{action} ", style: dim },

@@ -33,3 +33,5 @@ test "undo and restart put the screen back" {
 test "a window that's too small says so" {
   expect screen_after("", (40, 8)).contains("needs a window")
 }
+
+test "t gives a hint" { expect screen_after("t").contains("Try right") }

@@ -1,0 +1,44 @@
+import random
+import ./helpers { town_of }
+import ./puzzle { Puzzle }
+
+fn answer(map: Str, scoops: Size, max_positions: Size = 1000) -> Answer {
+  streets = town_of(map)
+  solve(streets, Position.start(streets, scoops), max_positions)
+}
+
+test "it finds a way, or says that there's none, or that it gave up" {
+  expect answer("B=.H", 1) == :solved([:right, :right])
+  expect answer("B=.H", 0) == :impossible
+  expect answer("B..H", 9) == :impossible
+  expect answer("B====H", 0, max_positions: 2) == :gave_up
+}
+
+// Tries every sequence of moves, with none of the solver's shortcuts.
+fn can_win_within(streets: Town, from: Position, moves: Int) -> Bool {
+  footpaths.is_won(streets, from)
+    or (moves > 0 and Direction.all.any(direction => {
+      from.after(streets, direction) is some(next) and can_win_within(streets, next, moves - 1)
+    }))
+}
+
+test "its answers agree with trying every sequence of moves" (seed: Int) {
+  var rng = random.new(seed)
+  var squares = "BH......==#^>".char_list()
+  rng.shuffle(edit squares)
+  var map = ""
+  for index, symbol in squares + ['.', '='] {
+    map.add(if index % 5 == 4 { "{symbol} " } else { "{symbol}" })
+  }
+
+  streets = town_of(map)
+  scoops = rng.below(4)
+  start = Position.start(streets, scoops)
+  match solve(streets, start, 100_000) {
+    :solved(moves) => {
+      expect Puzzle.of(streets, scoops, moves) is not none
+      expect not can_win_within(streets, start, moves.size - 1)
+    }
+    other => expect other == :impossible and not can_win_within(streets, start, 7)
+  }
+}
