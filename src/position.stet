@@ -86,6 +86,11 @@ pub fn Position.slide(self, town: Town, direction: Direction) -> Slide {
   }
 }
 
+// Returns the squares of a slide in order, without the one that she starts on.
+pub fn Position.squares_entered(self, town: Town, direction: Direction) -> List<Spot> {
+  List.filled_by(@slide(town, direction).length, index => @caretaker.ahead(direction, index + 1))
+}
+
 // Returns the position after a step in this direction, or none if she can't move that way.
 pub fn Position.after(self, town: Town, direction: Direction) -> Position? {
   claim (result is none) == (@slide(town, direction).length == 0)

@@ -26,3 +26,15 @@ pub fn Puzzle.of(take town: Town, scoops: Size, take solution: List<Direction>) 
 }
 
 pub fn Puzzle.start(self) -> Position { Position.start(@town, @scoops) }
+
+// Returns the starting position, and the one after each move of the solution.
+pub fn Puzzle.replay(self) -> List<Position> {
+  var positions: List<Position> = [@start()]
+  for index, direction in @solution {
+    positions.push(
+      positions[index].after(@town, direction) else panic("a solution's moves can be made")
+    )
+  }
+
+  positions
+}

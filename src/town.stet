@@ -12,14 +12,12 @@ pub type Town {
   pub readonly houses: List<Spot>,
 }
 
-pub type MapError = unknown_symbol(Char) | uneven_rows | not_one_bakery | no_houses
+pub type MapError = unknown_symbol(Char) | uneven_rows | not_one_bakery
 
 pub fn Town.new(take rows: List<List<Ground>>) -> Town {
   if rows.any(row => row.size != rows[0].size) { fail MapError.uneven_rows }
   [bakery] = find_all(rows, :bakery) else fail MapError.not_one_bakery
-  houses = find_all(rows, :house)
-  if houses.is_empty() { fail MapError.no_houses }
-  Town { rows, bakery, houses }
+  Town { houses: find_all(rows, :house), rows, bakery }
 }
 
 fn find_all(rows: [List<Ground>], wanted: Ground) -> List<Spot> {
@@ -55,6 +53,10 @@ pub fn Town.parse(map: Str) -> Town {
 
 pub fn Town.width(self) -> Size { @rows[0].size }
 pub fn Town.height(self) -> Size { @rows.size }
+
+pub fn Town.contains(self, spot: Spot) -> Bool {
+  0 <= spot.x < @width() and 0 <= spot.y < @height()
+}
 
 // The town is walled in, so every square outside it is an obstacle.
 pub fn Town.ground(self, spot: Spot) -> Ground {

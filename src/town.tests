@@ -15,5 +15,4 @@ test "a map that makes no town is refused" {
   expect Town.parse("B?H") fails :unknown_symbol('?')
   expect Town.parse("B.H ..") fails :uneven_rows
   expect Town.parse(each("", "..H", "BBH")) fails :not_one_bakery
-  expect Town.parse("B..") fails :no_houses
 }
