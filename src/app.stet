@@ -1,37 +1,80 @@
 // The state of the interface, and what the player can do to it.
 import ./game { Game }
-import ./grid { Direction }
+import ./grid { Direction, Spot }
 import ./hint
+import ./neighbors { Neighbor }
+import ./position { Position }
 import ./puzzle { Puzzle }
 import ./town { Town }
 
 pub type App {
   pub readonly game: Game,
+  pub readonly neighbors: List<Neighbor>,
+  // A move is made at once, and shown afterward. These are the squares that she's yet to be shown
+  // sliding over, beginning with the one that she's shown on.
+  pub readonly glide: List<Spot> = [],
   // A remark on the last key, or nothing.
   pub readonly notice: Text = "",
 }
 
 pub fn App.new() -> App {
   streets = Town.parse("..... ..... B=.H#") catch _ { panic("the map is valid") }
-  App { game: Game.new(Puzzle.of(streets, 3, [:right, :right]) else panic("that solves it")) }
+  App.starting(Puzzle.of(streets, 3, [:right, :right]) else panic("that solves it"))
 }
+
+fn App.starting(take chosen: Puzzle) -> App {
+  fresh = Game.new(chosen)
+  App { neighbors: neighbors.settled(fresh), game: fresh }
+}
+
+// The grit, the sack and the visits to show, which don't change until she's seen to stop.
+pub fn App.shown_position(self) -> read Position {
+  if @is_gliding() { @game.past[@game.past.size - 1] } else { @game.position }
+}
+
+pub fn App.shown_caretaker(self) -> Spot { @glide.first() else @game.position.caretaker }
+
+pub fn App.is_gliding(self) -> Bool { not @glide.is_empty() }
 
 pub fn App.step(edit self, direction: Direction) {
   if @game.is_won() { return }
-  slide = @game.position.slide(@game.puzzle.town, direction)
-  _ = @game.step(direction)
+  @end_glide()
+  before = copy @game.position
+  slide = before.slide(@game.puzzle.town, direction)
+  if @game.step(direction) {
+    @glide = before.squares_entered(@game.puzzle.town, direction)
+  }
+
   @notice = if slide.stopper is :steepness {
     "Too steep! Each square of slope takes two squares of run-up."
+  } else if @game.position.scoops == 0 {
+    "The sack is empty, so your stops leave no more grit."
   } else {
     ""
   }
 }
 
-pub fn App.undo(edit self) {
-  @notice = if @game.undo() { "" } else { "There's nothing to undo." }
+// Shows her one square further along her slide.
+pub fn App.glide_on(edit self) {
+  if @glide.size > 1 { _ = @glide.remove(0) } else { @end_glide() }
 }
 
-pub fn App.restart(edit self) { self = App { game: Game.new(@game.puzzle) } }
+fn App.end_glide(edit self) {
+  @glide.clear()
+  for edit neighbor in @neighbors { neighbor.reroute(@game) }
+}
+
+pub fn App.walk_neighbors(edit self) {
+  for edit neighbor in @neighbors { neighbor.walk() }
+}
+
+pub fn App.undo(edit self) {
+  @notice = if @game.undo() { "" } else { "There's nothing to undo." }
+  @glide.clear()
+  @neighbors = neighbors.settled(@game)
+}
+
+pub fn App.restart(edit self) { self = App.starting(@game.puzzle) }
 
 pub fn App.give_hint(edit self) {
   if @game.is_won() { return }

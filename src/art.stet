@@ -55,9 +55,9 @@ pub const grit = Sprite {
 }
 
 // She stands on whatever is drawn `under` her.
-pub fn caretaker(under: Sprite) -> Sprite {
+pub fn caretaker(under: Sprite, is_sliding: Bool) -> Sprite {
   Sprite {
-    rows: [" \\@/ ", " / \\ "],
+    rows: if is_sliding { [" \\@/ ", " _/> "] } else { [" ,@. ", " / \\ "] },
     style: Style { ..under.style, color: :numbered(16), bold: true },
   }
 }
@@ -109,6 +109,6 @@ pub fn draw_badge(edit frame: Frame, spot: Spot, person: Person, corner: Size) {
   )
 }
 
-pub fn draw_landing(edit frame: Frame, spot: Spot, direction: Direction, under: Sprite) {
-  put(edit frame, spot, 2, 1, direction.arrow, Style { ..under.style, color: ink, bold: true })
+pub fn draw_landing(edit frame: Frame, spot: Spot, direction: Direction) {
+  put(edit frame, spot, 2, 1, direction.arrow, Style { color: ink, background: snow, bold: true })
 }

@@ -1,67 +1,67 @@
 // Draws the town, and everyone in it.
 import extra/tui { Frame }
+import ./app { App }
 import ./art { Sprite }
-import ./game { Game }
 import ./grid { Direction, Spot }
-import ./neighbors { Neighbor }
+import ./town { Town }
 
-pub fn size(game: Game) -> (Size, Size) {
-  town = game.puzzle.town
-  (town.width() * art.square_columns, town.height() * art.square_rows)
+pub fn size(streets: Town) -> (Size, Size) {
+  (streets.width() * art.square_columns, streets.height() * art.square_rows)
 }
 
-pub fn draw(edit frame: Frame, game: Game, folk: [Neighbor]) {
-  for y in 0..game.puzzle.town.height() {
-    for x in 0..game.puzzle.town.width() {
-      floor(game, Spot { x, y }).draw(edit frame, Spot { x, y })
+pub fn draw(edit frame: Frame, state: App) {
+  streets = state.game.puzzle.town
+  for y in 0..streets.height() {
+    for x in 0..streets.width() {
+      spot = Spot { x, y }
+      floor(state, spot).draw(edit frame, spot)
     }
   }
 
-  draw_landings(edit frame, game)
-  draw_caretaker(edit frame, game, game.position.caretaker)
-  draw_neighbors(edit frame, folk, game.position.caretaker)
+  draw_caretaker(edit frame, state)
+  draw_neighbors(edit frame, state)
+  if not state.is_gliding() and not state.game.is_won() { draw_landings(edit frame, state) }
 }
 
-fn floor(game: Game, spot: Spot) -> Sprite {
-  if game.position.grit.has(spot) {
-    art.grit
-  } else {
-    art.ground_sprite(game.puzzle.town.ground(spot), spot)
-  }
+fn floor(state: App, spot: Spot) -> Sprite {
+  if state.shown_position().grit.has(spot) { return art.grit }
+  art.ground_sprite(state.game.puzzle.town.ground(spot), spot)
 }
 
 // Marks where a step in each direction would end.
-fn draw_landings(edit frame: Frame, game: Game) {
+fn draw_landings(edit frame: Frame, state: App) {
   for direction in Direction.all {
-    slide = game.position.slide(game.puzzle.town, direction)
-    if slide.length > 0 {
-      art.draw_landing(edit frame, slide.end, direction, floor(game, slide.end))
-    }
+    slide = state.game.position.slide(state.game.puzzle.town, direction)
+    if slide.length > 0 { art.draw_landing(edit frame, slide.end, direction) }
   }
 }
 
-fn draw_caretaker(edit frame: Frame, game: Game, spot: Spot) {
-  sprite = if spot == game.puzzle.town.bakery {
+fn draw_caretaker(edit frame: Frame, state: App) {
+  spot = state.shown_caretaker()
+  is_inside = spot == state.game.puzzle.town.bakery
+  sprite = if is_inside {
     art.caretaker_in_bakery
   } else {
-    art.caretaker(floor(game, spot))
+    art.caretaker(floor(state, spot), state.is_gliding())
   }
 
   sprite.draw(edit frame, spot)
 }
 
-fn draw_neighbors(edit frame: Frame, folk: [Neighbor], caretaker: Spot) {
-  for index, neighbor in folk {
-    art.draw_house(edit frame, neighbor.house, neighbor.person, neighbor.status is not :indoors)
-    if neighbor.spot == neighbor.house { continue }
+fn draw_neighbors(edit frame: Frame, state: App) {
+  for index, neighbor in state.neighbors {
+    is_visited = state.shown_position().visited.has(neighbor.house)
+    art.draw_house(edit frame, neighbor.house, neighbor.person, is_visited)
+    spot = neighbor.spot()
+    if spot == neighbor.house { continue }
 
-    is_crowded = neighbor.status is :arrived
-      or neighbor.spot == caretaker
-      or folk.count(other => other.spot == neighbor.spot) > 1
+    is_crowded = spot == state.game.puzzle.town.bakery
+      or spot == state.shown_caretaker()
+      or state.neighbors.count(other => other.spot() == spot) > 1
     if is_crowded {
-      art.draw_badge(edit frame, neighbor.spot, neighbor.person, index)
+      art.draw_badge(edit frame, spot, neighbor.person, index)
     } else {
-      art.draw_neighbor(edit frame, neighbor.spot, neighbor.person)
+      art.draw_neighbor(edit frame, spot, neighbor.person)
     }
   }
 }

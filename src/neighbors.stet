@@ -1,10 +1,12 @@
-// The neighbors as the player sees them: who they are, and how far they've got.
+// The neighbors as the player sees them: who they are, and how far they've walked.
 import extra/tui { Color }
 import ./footpaths
 import ./game { Game }
 import ./grid { Spot }
+import ./position { Position }
+import ./town { Town }
 
-pub data Person { name: Str, color: Color }
+pub data Person { name: Text, color: Color }
 
 // They're given to a town's houses in order. Each name has its own initial.
 const people = [
@@ -18,25 +20,50 @@ pub fn Person.initial(self) -> Str { @name.first_bytes(1) }
 
 pub table Status | words: Str {
   indoors        | "not visited"
+  walking        | "on the way"
   stranded       | "needs a path"
   arrived        | "at the bakery"
 }
 
-pub data Neighbor { person: Person, house: Spot, spot: Spot, status: Status }
+// `trail` is the squares that they've walked, and `route` those that they mean to. Both begin with
+// the house.
+pub type Neighbor {
+  pub readonly person: Person,
+  pub readonly house: Spot,
+  trail: List<Spot>,
+  route: List<Spot>,
+}
 
-pub fn all(game: Game) -> List<Neighbor> {
+// Returns a game's neighbors, each already at the end of their route.
+pub fn settled(game: Game) -> List<Neighbor> {
   town = game.puzzle.town
   List.filled_by(town.houses.size, index => {
     house = town.houses[index]
-    spot = footpaths.route(town, game.position, house).last() else house
-    status: Status = if not game.position.visited.has(house) {
-      :indoors
-    } else if spot == town.bakery {
-      :arrived
-    } else {
-      :stranded
-    }
-
-    Neighbor { person: people[index], house, spot, status }
+    route = footpaths.route(town, game.position, house)
+    Neighbor { person: people[index], house, trail: route, route }
   })
+}
+
+pub fn Neighbor.spot(self) -> Spot { @trail[@trail.size - 1] }
+
+pub fn Neighbor.is_walking(self) -> Bool { @trail != @route }
+
+pub fn Neighbor.status(self, town: Town, position: Position) -> Status {
+  if @is_walking() { return :walking }
+  if not position.visited.has(@house) { return :indoors }
+  if @spot() == town.bakery { :arrived } else { :stranded }
+}
+
+// Call this after a move. It's no good after an undo, which may take the grit from under a trail.
+pub fn Neighbor.reroute(edit self, game: Game) {
+  @route = footpaths.route(game.puzzle.town, game.position, @house)
+}
+
+// Takes one step along the route, or one step back if new grit has opened a better way.
+pub fn Neighbor.walk(edit self) {
+  if @route.first_items(@trail.size) != @trail {
+    _ = @trail.pop()
+  } else if @trail.size < @route.size {
+    @trail.push(@route[@trail.size])
+  }
 }

@@ -4,12 +4,13 @@ import extra/tui { Key, Run, Style }
 import ./app { App }
 import ./art
 import ./board
-import ./game { Game }
 import ./grid { Direction }
-import ./neighbors { Neighbor }
 
-const sidebar_columns = 22
-const sidebar_gap = 2
+const sidebar_columns = 24
+
+// How long it takes to cross one square.
+const slide_pace = 35ms
+const walking_pace = 150ms
 
 // The title, a gap, two rows for the message, and the keys.
 const rows_around_board = 5
@@ -27,6 +28,9 @@ table keys_for(direction: Direction) -> [Key; 3] {
 pub fn show(edit app: App) {
   ui.with_size((columns, rows) => screen(app, columns, rows))
   handle_keys(edit app)
+  if app.is_gliding() and ui.every("slide", slide_pace) { app.glide_on() }
+  is_anyone_walking = app.neighbors.any(neighbor => neighbor.is_walking())
+  if is_anyone_walking and ui.every("walk", walking_pace) { app.walk_neighbors() }
 }
 
 fn handle_keys(edit app: App) {
@@ -44,8 +48,8 @@ fn handle_keys(edit app: App) {
 }
 
 fn screen(app: App, columns: Size, rows: Size) {
-  (board_columns, board_rows) = board.size(app.game)
-  needed_columns = board_columns + sidebar_gap + sidebar_columns
+  (board_columns, board_rows) = board.size(app.game.puzzle.town)
+  needed_columns = board_columns + sidebar_columns
   needed_rows = board_rows + rows_around_board
   if columns < needed_columns or rows < needed_rows {
     return ui.text(
@@ -53,7 +57,6 @@ fn screen(app: App, columns: Size, rows: Size) {
     )
   }
 
-  folk = neighbors.all(app.game)
   ui.label("The Leaking Grit Sack", style: bold, align: :center)
   ui.spacer()
   ui.row(() => {
@@ -61,13 +64,9 @@ fn screen(app: App, columns: Size, rows: Size) {
     ui.canvas(
       :fixed(board_columns),
       :fixed(board_rows),
-      (edit frame) => board.draw(edit frame, app.game, folk),
+      (edit frame) => board.draw(edit frame, app),
     )
-    ui.column(
-      width: :fixed(sidebar_gap + sidebar_columns),
-      padding: (1, 0),
-      () => sidebar(app.game, folk),
-    )
+    ui.column(width: :fixed(sidebar_columns), padding: (1, 0), () => sidebar(app))
     ui.spacer()
   })
 
@@ -76,28 +75,32 @@ fn screen(app: App, columns: Size, rows: Size) {
   key_line()
 }
 
-fn sidebar(game: Game, folk: [Neighbor]) {
-  scoops = game.position.scoops
-  ui.label(" Scoops: {scoops}", style: bold)
-  ui.styled_text([
-    Run { text: " " + "●".repeat(scoops), style: Style { color: art.sand } },
-    Run { text: "○".repeat(game.position.grit.size), style: dim },
-  ])
-  ui.label(" Moves: {game.past.size} (par {game.puzzle.solution.size})")
+fn sidebar(app: App) {
+  shown = app.shown_position()
+  ui.label("Scoops: {shown.scoops}", style: bold)
+  ui.styled_text(
+    [
+      Run { text: "● ".repeat(shown.scoops), style: Style { color: art.sand } },
+      Run { text: "○ ".repeat(shown.grit.size), style: dim },
+    ],
+    wraps: false,
+  )
+  ui.label("Moves: {app.game.past.size} (par {app.game.puzzle.solution.size})")
   ui.label("")
-  for neighbor in folk {
+  for neighbor in app.neighbors {
+    status = neighbor.status(app.game.puzzle.town, shown)
     ui.styled_text([
-      Run { text: " " },
       Run { text: " {neighbor.person.name} ".pad_end(7), style: art.coat(neighbor.person) },
       Run {
-        text: " {neighbor.status.words}",
-        style: Style { dim: neighbor.status is :indoors, bold: neighbor.status is :arrived },
+        text: " {status.words}",
+        style: Style { dim: status is :indoors, bold: status is :arrived },
       },
     ])
   }
 }
 
 fn message(app: App) {
+  if app.is_gliding() { return }
   if app.game.is_won() {
     ui.text("Warm bread for everyone!", style: Style { color: :green, bold: true }, align: :center)
   } else {

@@ -1,11 +1,17 @@
 // A Session runs the view with no terminal.
 
-// Returns the text on the screen after these keys are typed.
+fn render(edit session: ui.Session, edit state: App) -> Text {
+  session.render((edit provider) => with ui.View = edit provider { show(edit state) }).text()
+}
+
+// Returns the text on the screen once these keys are typed, and everyone has stopped moving.
 fn screen_after(keys: Str, size: (Int, Int) = (80, 24)) -> Text {
-  var app = App.new(), session = ui.Session.new(size)
+  var state = App.new(), session = ui.Session.new(size)
   session.send_keys(keys)
-  frame = session.render((edit provider) => with ui.View = edit provider { show(edit app) })
-  frame.text()
+  loop {
+    shown = render(edit session, edit state)
+    session.advance(session.next_timeout() else return shown)
+  }
 }
 
 test "the screen shows the town and the keys" {
@@ -35,3 +41,14 @@ test "a window that's too small says so" {
 }
 
 test "t gives a hint" { expect screen_after("t").contains("Try right") }
+
+test "a slide is shown square by square, and the grit falls at its end" {
+  var state = App.new(), session = ui.Session.new((80, 24))
+  session.send_keys("w")
+  for y in [1, 0] {
+    expect render(edit session, edit state).contains("Scoops: 3") and state.shown_caretaker().y == y
+    session.advance(slide_pace)
+  }
+
+  expect render(edit session, edit state).contains("Scoops: 2")
+}
