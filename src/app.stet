@@ -1,13 +1,13 @@
 // The state of the interface, and what the player can do to it.
+import ./atlas { Page, TownNumber }
 import ./game { Game }
 import ./grid { Direction, Spot }
 import ./hint
 import ./neighbors { Neighbor }
 import ./position { Position }
-import ./puzzle { Puzzle }
-import ./town { Town }
 
 pub type App {
+  pub readonly page: Page,
   pub readonly game: Game,
   pub readonly neighbors: List<Neighbor>,
   // A move is made at once, and shown afterward. These are the squares that she's yet to be shown
@@ -17,15 +17,15 @@ pub type App {
   pub readonly notice: Text = "",
 }
 
-pub fn App.new() -> App {
-  streets = Town.parse("..... ..... B=.H#") catch _ { panic("the map is valid") }
-  App.starting(Puzzle.of(streets, 3, [:right, :right]) else panic("that solves it"))
+pub fn App.new(take page: Page) -> App {
+  fresh = Game.new(page.puzzle)
+  App { page, neighbors: neighbors.settled(fresh), game: fresh }
 }
 
-fn App.starting(take chosen: Puzzle) -> App {
-  fresh = Game.new(chosen)
-  App { neighbors: neighbors.settled(fresh), game: fresh }
-}
+pub fn App.next_town(edit self) { @turn_to(@page.number.checked_add(1) else return) }
+pub fn App.previous_town(edit self) { @turn_to(TownNumber.of(@page.number - 1) else return) }
+
+fn App.turn_to(edit self, number: TownNumber) { self = App.new(atlas.page(number)) }
 
 // The grit, the sack and the visits to show, which don't change until she's seen to stop.
 pub fn App.shown_position(self) -> read Position {
@@ -74,7 +74,7 @@ pub fn App.undo(edit self) {
   @neighbors = neighbors.settled(@game)
 }
 
-pub fn App.restart(edit self) { self = App.starting(@game.puzzle) }
+pub fn App.restart(edit self) { self = App.new(@page) }
 
 pub fn App.give_hint(edit self) {
   if @game.is_won() { return }

@@ -1,4 +1,4 @@
-// grit-sack
+// grit-sack [TOWN]
 //
 // Runs the game on the terminal until the player quits.
 import cli
@@ -7,10 +7,15 @@ import screen_io { ScreenIo }
 import terminal
 import extra/term_ui as ui
 import ./app { App }
+import ./atlas { TownNumber }
 import ./view
 
 // Slide around an icy town, and grit a way to the bakery for every neighbor.
-data Options is cli.Cli {}
+data Options {
+  town: TownNumber = 1,  // the number of the town to start in
+}
+
+Options is cli.Cli { town as "TOWN" }
 
 // How long the program has to finish after a signal such as SIGTERM.
 const time_to_stop = 5s
@@ -29,10 +34,14 @@ fn run_on_screen(edit app: App) -> ui.Ending {
 }
 
 fn main() -> u8 {
-  _ = cli.read<Options>("grit-sack") catch e { return cli.report(e) }
-  var app = App.new()
+  options = cli.read<Options>("grit-sack") catch e { return cli.report(e) }
+  var app = App.new(atlas.page(options.town))
   ending = run_on_screen(edit app) catch e {
     return io.report(1, "grit-sack: can't use the terminal: {e}")
+  }
+
+  if app.page.number > 1 {
+    Console.print("To come back to {app.page.name}, run: grit-sack {app.page.number}")
   }
 
   match ending {

@@ -35,3 +35,17 @@ test "it says so if there's no terminal" {
   Terminal.attached = false
   expect main() == 1 and Log.lines.any(line => line.contains("can't use the terminal"))
 }
+
+test "it starts in the town that's named, and says how to come back" {
+  run_as_written()
+  Env.arguments = ["3"]
+  Stdin.after(1s, "nq")
+  expect main() == 0
+  expect Stdout.out.contains("Run-Up Rise") and Stdout.out.contains("run: grit-sack 4")
+}
+
+test "a town that doesn't exist is refused" {
+  run_as_written()
+  Env.arguments = [each("0", "-1", "lane", "9223372036854775808")]
+  expect main() == 2
+}

@@ -44,6 +44,8 @@ fn handle_keys(edit app: App) {
 
   if ui.is_pressed(:char('r')) { app.restart() }
   if ui.is_pressed(:char('t')) { app.give_hint() }
+  if ui.is_pressed(:char('n')) or (app.game.is_won() and ui.is_pressed(:enter)) { app.next_town() }
+  if ui.is_pressed(:char('p')) { app.previous_town() }
   if ui.is_pressed(:char('q')) { ui.quit() }
 }
 
@@ -57,7 +59,11 @@ fn screen(app: App, columns: Size, rows: Size) {
     )
   }
 
-  ui.label("The Leaking Grit Sack", style: bold, align: :center)
+  ui.label(
+    "The Leaking Grit Sack · Town {app.page.number}: {app.page.name}",
+    style: bold,
+    align: :center,
+  )
   ui.spacer()
   ui.row(() => {
     ui.spacer()
@@ -100,16 +106,34 @@ fn sidebar(app: App) {
 }
 
 fn message(app: App) {
-  if app.is_gliding() { return }
-  if app.game.is_won() {
-    ui.text("Warm bread for everyone!", style: Style { color: :green, bold: true }, align: :center)
+  if app.game.is_won() and not app.is_gliding() {
+    praise = if app.game.past.size <= app.game.puzzle.solution.size {
+      ", and not a step wasted"
+    } else {
+      ""
+    }
+
+    ui.text(
+      "Warm bread for everyone{praise}! Press Enter for the next town.",
+      style: Style { color: :green, bold: true },
+      align: :center,
+    )
+  } else if app.notice.is_empty() or app.game.is_won() {
+    ui.text(app.page.advice, align: :center)
   } else {
     ui.text(app.notice, style: Style { color: :yellow }, align: :center)
   }
 }
 
 fn key_line() {
-  keys = [("arrows", "slide"), ("u", "undo"), ("r", "restart"), ("t", "tip"), ("q", "quit")]
+  keys = [
+    ("arrows", "slide"),
+    ("u", "undo"),
+    ("r", "restart"),
+    ("t", "tip"),
+    ("n/p", "town"),
+    ("q", "quit"),
+  ]
   runs = keys.flat_map(((key, action)) => [
     Run { text: " {key} ", style: bold },
     Run { text: "{action} ", style: dim },

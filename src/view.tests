@@ -1,17 +1,32 @@
 // A Session runs the view with no terminal.
+import ./atlas { Page }
+import ./helpers { puzzle_of }
+
+fn practice() -> App {
+  App.new(Page {
+    number: 1,
+    name: "Practice",
+    advice: "",
+    puzzle: puzzle_of("..... ..... B=.H#", 3, "RR"),
+  })
+}
 
 fn render(edit session: ui.Session, edit state: App) -> Text {
   session.render((edit provider) => with ui.View = edit provider { show(edit state) }).text()
 }
 
-// Returns the text on the screen once these keys are typed, and everyone has stopped moving.
-fn screen_after(keys: Str, size: (Int, Int) = (80, 24)) -> Text {
-  var state = App.new(), session = ui.Session.new(size)
-  session.send_keys(keys)
+// Returns the text on the screen once everyone has stopped moving.
+fn settle(edit session: ui.Session, edit state: App) -> Text {
   loop {
     shown = render(edit session, edit state)
     session.advance(session.next_timeout() else return shown)
   }
+}
+
+fn screen_after(keys: Str, size: (Int, Int) = (80, 24)) -> Text {
+  var state = practice(), session = ui.Session.new(size)
+  session.send_keys(keys)
+  settle(edit session, edit state)
 }
 
 test "the screen shows the town and the keys" {
@@ -43,7 +58,7 @@ test "a window that's too small says so" {
 test "t gives a hint" { expect screen_after("t").contains("Try right") }
 
 test "a slide is shown square by square, and the grit falls at its end" {
-  var state = App.new(), session = ui.Session.new((80, 24))
+  var state = practice(), session = ui.Session.new((80, 24))
   session.send_keys("w")
   for y in [1, 0] {
     expect render(edit session, edit state).contains("Scoops: 3") and state.shown_caretaker().y == y
@@ -51,4 +66,26 @@ test "a slide is shown square by square, and the grit falls at its end" {
   }
 
   expect render(edit session, edit state).contains("Scoops: 2")
+}
+
+test "n and p change the town, and so does Enter after a win" {
+  expect screen_after(each("n", "dd\r", "nnp")).contains("Town 2: Two Porches")
+  expect screen_after(each("p", "\r")) == screen_after("")
+}
+
+test "following the tips wins a town at par, in a terminal of 80 by 24" {
+  set_time_limit(120s)
+  var state = App.new(atlas.page(each(1..=19))), session = ui.Session.new((80, 24))
+  expect render(edit session, edit state).words().list().join(" ").contains(state.page.advice)
+  for _ in state.page.puzzle.solution {
+    session.send_keys("t")
+    shown = render(edit session, edit state)
+    direction =
+      Direction.all.first_where(way => shown.contains("Try {way.name}")) else panic("no tip")
+    session.send_event(:key(keys_for(direction)[0], :plain))
+  }
+
+  shown = settle(edit session, edit state)
+  expect shown.contains("not a step wasted")
+  expect shown.count("at the bakery") == state.page.puzzle.town.houses.size
 }

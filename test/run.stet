@@ -29,6 +29,10 @@ fn main() {
   terminal = Exec.stream(child, :input) else panic("it has no terminal")
   var screen = tui.Pane.new(80, 24, 0)
   wait_for(terminal, edit screen, "BREAD")
+  terminal.add("\x1b[C\x1b[B".bytes)
+  wait_for(terminal, edit screen, "at the bakery")
+  terminal.add("\r".bytes)
+  wait_for(terminal, edit screen, "Town 2")
   terminal.add("q".bytes)
 
   // Read to the end, since it can't end while the terminal's buffer is full.
