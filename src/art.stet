@@ -58,7 +58,7 @@ pub const grit = Sprite {
 pub fn caretaker(under: Sprite, is_sliding: Bool) -> Sprite {
   Sprite {
     rows: if is_sliding { [" \\@/ ", " _/> "] } else { [" ,@. ", " / \\ "] },
-    style: Style { ..under.style, color: :numbered(16), bold: true },
+    style: Style { ..under.style, color: :numbered(88), bold: true },
   }
 }
 
@@ -97,16 +97,10 @@ pub fn draw_neighbor(edit frame: Frame, spot: Spot, person: Person) {
   put(edit frame, spot, 1, 1, "/ \\", coat(person))
 }
 
-// In a crowd, each neighbor is only an initial, in a corner of their own.
-pub fn draw_badge(edit frame: Frame, spot: Spot, person: Person, corner: Size) {
-  put(
-    edit frame,
-    spot,
-    corner % 2 * (square_columns - 1),
-    1 - corner / 2,
-    person.initial(),
-    coat(person),
-  )
+// In a crowd, each neighbor is only an initial. Each has a place of their own along the bottom row,
+// clear of the bakery's sign and of the middle, where a landing is marked.
+pub fn draw_badge(edit frame: Frame, spot: Spot, person: Person, place: Size) {
+  put(edit frame, spot, [0, 4, 1, 3][place], 1, person.initial(), coat(person))
 }
 
 pub fn draw_landing(edit frame: Frame, spot: Spot, direction: Direction) {

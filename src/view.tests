@@ -89,3 +89,10 @@ test "following the tips wins a town at par, in a terminal of 80 by 24" {
   expect shown.contains("not a step wasted")
   expect shown.count("at the bakery") == state.page.puzzle.town.houses.size
 }
+
+test "a full bakery still shows its sign" {
+  var state = App.new(atlas.page(16)), session = ui.Session.new((80, 24))
+  for direction in copy state.page.puzzle.solution { state.step(direction) }
+  shown = settle(edit session, edit state)
+  expect shown.contains("BREAD") and shown.contains("AC▞DB")
+}
