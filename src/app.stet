@@ -15,6 +15,7 @@ pub type App {
   pub readonly glide: List<Spot> = [],
   // A remark on the last key, or nothing.
   pub readonly notice: Text = "",
+  pub is_help_open: Bool = false,
 }
 
 pub fn App.new(take page: Page) -> App {

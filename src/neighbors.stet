@@ -9,7 +9,7 @@ import ./town { Town }
 pub data Person { name: Text, color: Color }
 
 // They're given to a town's houses in order. Each name has its own initial.
-const people = [
+pub const people = [
   Person { name: "Ada", color: :numbered(218) },
   Person { name: "Boris", color: :numbered(156) },
   Person { name: "Cleo", color: :numbered(228) },

@@ -5,6 +5,7 @@ import ./app { App }
 import ./art
 import ./board
 import ./grid { Direction }
+import ./help
 
 const sidebar_columns = 24
 
@@ -26,6 +27,13 @@ table keys_for(direction: Direction) -> [Key; 3] {
 }
 
 pub fn show(edit app: App) {
+  if ui.is_pressed(:char('q')) { ui.quit() }
+  if ui.is_pressed(:char('?')) or (app.is_help_open and ui.is_pressed(:escape)) {
+    app.is_help_open = not app.is_help_open
+  }
+
+  if app.is_help_open { return help.show() }
+
   ui.with_size((columns, rows) => screen(app, columns, rows))
   handle_keys(edit app)
   if app.is_gliding() and ui.every("slide", slide_pace) { app.glide_on() }
@@ -46,7 +54,6 @@ fn handle_keys(edit app: App) {
   if ui.is_pressed(:char('t')) { app.give_hint() }
   if ui.is_pressed(:char('n')) or (app.game.is_won() and ui.is_pressed(:enter)) { app.next_town() }
   if ui.is_pressed(:char('p')) { app.previous_town() }
-  if ui.is_pressed(:char('q')) { ui.quit() }
 }
 
 fn screen(app: App, columns: Size, rows: Size) {
@@ -132,6 +139,7 @@ fn key_line() {
     ("r", "restart"),
     ("t", "tip"),
     ("n/p", "town"),
+    ("?", "help"),
     ("q", "quit"),
   ]
   runs = keys.flat_map(((key, action)) => [

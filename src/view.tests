@@ -96,3 +96,8 @@ test "a full bakery still shows its sign" {
   shown = settle(edit session, edit state)
   expect shown.contains("BREAD") and shown.contains("AC▞DB")
 }
+
+test "the help fits the screen, and the game waits behind it" {
+  expect screen_after("?").contains("Bare ice") and screen_after("?").contains("to go back")
+  expect screen_after("?d" + each("?", "\x1b")) == screen_after("")
+}
