@@ -101,3 +101,35 @@ test "the help fits the screen, and the game waits behind it" {
   expect screen_after("?").contains("Bare ice") and screen_after("?").contains("to go back")
   expect screen_after("?d" + each("?", "\x1b")) == screen_after("")
 }
+
+type Input = slide(Direction) | recorded_move | undo | restart | tip | wait(u8) | resize(u8, u8)
+
+test "however keys and time interleave, neighbors are shown at home or on safe ground" (
+  inputs: List<Input>,
+  skipped: u8,
+) {
+  var state = App.new(atlas.page(4)), session = ui.Session.new((80, 24))
+  solution = copy state.page.puzzle.solution
+  for direction in solution.first_items(skipped % 10) { state.step(direction) }
+  for input in inputs.first_items(30) {
+    match input {
+      :slide(direction) => session.send_event(:key(keys_for(direction)[0], :plain))
+      :recorded_move => if solution.get(state.game.past.size) is some(direction) {
+        state.step(direction)
+      }
+      :undo => session.send_keys("u")
+      :restart => session.send_keys("r")
+      :tip => session.send_keys("t")
+      :wait(ms) => session.advance(Duration.from_ms(ms))
+      :resize(columns, rows) => session.resize((columns / 2, rows / 8))
+    }
+
+    _ = render(edit session, edit state)
+    shown = state.shown_position()
+    for neighbor in state.neighbors {
+      is_safe = shown.visited.has(neighbor.house)
+        and shown.has_footing(state.page.puzzle.town, neighbor.spot())
+      expect neighbor.spot() == neighbor.house or is_safe
+    }
+  }
+}
