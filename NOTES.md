@@ -16,3 +16,18 @@
 5. I win exactly when I've visited every neighbor and each of them can reach the bakery.
 6. Every town that I'm given can be won, by the solution that's recorded with it.
 7. Undo puts everything back as it was: me, the ice, the grit, my sack and my visits.
+
+## Other rules that a player would notice
+- She starts in the bakery, which counts as shelter. She needn't go back there to win.
+- The edge of town stops her as a wall does. A step that can't move her isn't a move, and costs nothing.
+- Going down or across a slope counts as run-up. A gritted slope needs no run-up to step onto.
+- Neighbors leave by any side of their house, and never cut a corner or pass through another house.
+- A neighbor with no way to the bakery waits on the nearest square to it that they can reach.
+- Neighbors never block a slide, or each other.
+- After a win she can't slide, but undo and restart still work.
+- Par is the length of the recorded solution, and the sack holds just the scoops that it spills.
+- A built town's recorded solution has a climb, and a slide that old grit stops.
+- A tip says that there's no way to win only after a complete search. If the search is too large, it
+  says that it's hard to tell. Either way it counts the undos back to the recorded solution.
+- Restarting or changing towns forgets the moves. Nothing is saved, every town is open from the
+  start, and quitting past the first town prints how to come back.
