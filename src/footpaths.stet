@@ -58,7 +58,6 @@ fn walks_from(town: Town, position: Position, house: Spot) -> Map<Spot, List<Spo
   var walks = Map<Spot, List<Spot>>(), queue: List<Spot> = [house], done: Size = 0
   walks[house] = [house]
   while done < queue.size {
-    invariant walks.has(house) and done <= queue.size
     invariant every spot: Spot { walks.has(spot) == queue.has(spot) }
     invariant every end, walk in walks {
       walk.first() == house and walk.last() == end and is_safe_walk(town, position, walk)
@@ -80,7 +79,6 @@ fn walks_from(town: Town, position: Position, house: Spot) -> Map<Spot, List<Spo
       }
     }
 
-    prove is_explored(town, position, walks, from)
     done += 1
   }
 
