@@ -22,7 +22,8 @@
 - The edge of town stops her as a wall does. A step that can't move her isn't a move, and costs nothing.
 - Going down or across a slope counts as run-up. A gritted slope needs no run-up to step onto.
 - Neighbors leave by any side of their house, and never cut a corner or pass through another house.
-- A neighbor with no way to the bakery waits on the nearest square to it that they can reach.
+- A neighbor with no way to the bakery waits on the nearest square to it that they can reach,
+  which may be their own house.
 - Neighbors never block a slide, or each other.
 - After a win she can't slide, but undo and restart still work.
 - Par is the length of the recorded solution, and the sack holds just the scoops that it spills.

@@ -54,20 +54,6 @@ pub const grit = Sprite {
   style: Style { color: :numbered(137), background: sand },
 }
 
-// She stands on whatever is drawn `under` her.
-pub fn caretaker(under: Sprite, is_sliding: Bool) -> Sprite {
-  Sprite {
-    rows: if is_sliding { [" \\@/ ", " _/> "] } else { [" ,@. ", " / \\ "] },
-    style: Style { ..under.style, color: :numbered(88), bold: true },
-  }
-}
-
-// She's drawn smaller in the bakery, so that its sign still shows.
-pub const caretaker_in_bakery = Sprite {
-  rows: ["BREAD", " \\@/ "],
-  style: Style { color: gold, background: :numbered(124), bold: true },
-}
-
 pub fn Sprite.draw(self, edit frame: Frame, spot: Spot) {
   for row, text in @rows { put(edit frame, spot, 0, row, text, @style) }
 }
@@ -90,6 +76,20 @@ pub fn draw_house(edit frame: Frame, spot: Spot, person: Person, is_visited: Boo
     if is_visited { "▌{person.initial()} ✓▐" } else { "▌ {person.initial()} ▐" },
     Style { ..coat(person), color: night },
   )
+}
+
+pub type Pose = standing | sliding | in_bakery
+
+// She's drawn smaller in the bakery, so that its sign still shows.
+pub fn draw_caretaker(edit frame: Frame, spot: Spot, pose: Pose) {
+  red_coat = Style { color: snow, background: :numbered(160), bold: true }
+  rows: List<Str> = match pose {
+    :standing => [",@.", "/ \\"]
+    :sliding => ["\\@/", "_/>"]
+    :in_bakery => ["", "\\@/"]
+  }
+
+  for row, text in rows { put(edit frame, spot, 1, row, text, red_coat) }
 }
 
 pub fn draw_neighbor(edit frame: Frame, spot: Spot, person: Person) {

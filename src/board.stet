@@ -39,13 +39,15 @@ fn draw_landings(edit frame: Frame, state: App) {
 fn draw_caretaker(edit frame: Frame, state: App) {
   spot = state.shown_caretaker()
   is_inside = spot == state.game.puzzle.town.bakery
-  sprite = if is_inside {
-    art.caretaker_in_bakery
+  pose: art.Pose = if is_inside {
+    :in_bakery
+  } else if state.is_gliding() {
+    :sliding
   } else {
-    art.caretaker(floor(state, spot), state.is_gliding())
+    :standing
   }
 
-  sprite.draw(edit frame, spot)
+  art.draw_caretaker(edit frame, spot, pose)
 }
 
 fn draw_neighbors(edit frame: Frame, state: App) {

@@ -16,12 +16,12 @@ pub fn show() {
 
     ui.label("")
     entry("You. Each step is a slide, which goes on until something stops you.", (edit frame) => {
-      art.caretaker(art.grit, is_sliding: false).draw(edit frame, corner)
+      art.draw_caretaker(edit frame, corner, :standing)
     })
 
     ground_entry(:ice, "Bare ice. Stopping here spills one scoop of grit, while you have any.")
     entry(
-      "Grit. It stops every later slide, for free, and neighbors can walk on it.",
+      "Grit. It stops later slides for free, and neighbors can walk on it.",
       (edit frame) => art.grit.draw(edit frame, corner),
     )
     ground_entry(:shelter, "Shelter. It works like grit that was there from the start.")
