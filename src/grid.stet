@@ -23,6 +23,19 @@ pub fn Spot.ahead(self, direction: Direction, count: Int) -> Spot {
 // Counts steps along rows and columns, so squares that share a side are 1 apart.
 pub fn Spot.distance(self, other: Spot) -> Int { (@x - other.x).abs() + (@y - other.y).abs() }
 
+// The claims about slides and visits rest on these: a slide's squares are a straight line with no
+// gaps, and the squares that are 1 away are just the four sides.
+pub proof fn lines_are_straight(from: Spot, direction: Direction, count: Size, other: Spot) {
+  claim from.ahead(direction, count).x == from.x or from.ahead(direction, count).y == from.y
+  claim from.distance(from.ahead(direction, count)) == count
+  claim from.ahead(direction, count).next(direction) == from.ahead(direction, count + 1)
+  claim (from.distance(other) == 1)
+    == (other == from.next(:up)
+      or other == from.next(:down)
+      or other == from.next(:left)
+      or other == from.next(:right))
+}
+
 // Reads moves that are written as letters, as in "UDLR".
 pub fn parse_moves(letters: Str) -> List<Direction>? {
   var moves = List<Direction>()
