@@ -6,6 +6,20 @@ test "a map gives the squares, the bakery and the houses" {
   expect town.ground(Spot { x: 1, y: 0 }) == :slope(:up)
 }
 
+test "each symbol is its own kind of square, and a slope's points uphill" {
+  expect Town.parse(".^v<>=BH#").rows[0] == [
+    :ice,
+    :slope(:up),
+    :slope(:down),
+    :slope(:left),
+    :slope(:right),
+    :shelter,
+    :bakery,
+    :house,
+    :obstacle,
+  ]
+}
+
 test "a town is walled in" {
   (x, y) = each((-1, 0), (3, 0), (0, -1), (0, 1))
   expect Town.parse("B.H").ground(Spot { x, y }) == :obstacle
