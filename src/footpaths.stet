@@ -13,10 +13,18 @@ spec fn is_safe_step(town: Town, position: Position, from: Spot, to: Spot) -> Bo
     and (town.ground(to) is :shelter | :bakery or position.grit.has(to))
 }
 
-spec fn can_reach_bakery(town: Town, position: Position, house: Spot) -> Bool {
+pub spec fn can_reach(town: Town, position: Position, house: Spot, goal: Spot) -> Bool {
   any walk: [Spot] {
-    walk.first() == house and walk.last() == town.bakery and is_safe_walk(town, position, walk)
+    walk.first() == house and walk.last() == goal and is_safe_walk(town, position, walk)
   }
+}
+
+pub spec fn can_reach_bakery(town: Town, position: Position, house: Spot) -> Bool {
+  can_reach(town, position, house, town.bakery)
+}
+
+spec fn steps_to_bakery(town: Town, spot: Spot) -> Int {
+  (spot.x - town.bakery.x).abs() + (spot.y - town.bakery.y).abs()
 }
 
 // Whether no safe step leads from this square to one that isn't among `walks`.
@@ -53,7 +61,7 @@ fn walks_from(town: Town, position: Position, house: Spot) -> Map<Spot, List<Spo
     walk.first() == house and walk.last() == end and is_safe_walk(town, position, walk)
   }
 
-  claim result.has(town.bakery) == can_reach_bakery(town, position, house)
+  claim every goal: Spot { result.has(goal) == can_reach(town, position, house, goal) }
 
   var walks = Map<Spot, List<Spot>>(), queue: List<Spot> = [house], done: Size = 0
   walks[house] = [house]
@@ -107,6 +115,15 @@ pub fn route(town: Town, position: Position, house: Spot) -> List<Spot> {
   // After it, they get to the bakery if there's any safe way there.
   claim if position.visited.has(house) and can_reach_bakery(town, position, house) {
     result.last() == town.bakery
+  }
+
+  // If there's none, no square that they could safely reach is nearer to it than where they wait.
+  claim if position.visited.has(house) {
+    every other: Spot {
+      if can_reach(town, position, house, other) {
+        steps_to_bakery(town, result[result.size - 1]) <= steps_to_bakery(town, other)
+      }
+    }
   }
 
   if not position.visited.has(house) { return [house] }

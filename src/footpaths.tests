@@ -24,6 +24,16 @@ test "a neighbor walks as far as the gap, and waits there" {
   expect route_after("B.=.H", 1, "RR") == [at(4, 0), at(3, 0), at(2, 0)]
 }
 
+test "a neighbor goes the long way round to wait nearer the bakery" {
+  expect route_after("B..H= #=#.= #====", 1, "R") == [at(3, 0), at(2, 0)]
+  expect route_after("B..H= #=#.= #====", 0, "R")
+    == [at(3, 0), at(4, 0), at(4, 1), at(4, 2), at(3, 2), at(2, 2), at(1, 2), at(1, 1)]
+}
+
+test "a neighbor stays home if every safe square is further from the bakery" {
+  expect route_after("B..H=", 0, "R") == [at(3, 0)]
+}
+
 test "squares that touch only at a corner aren't a route" {
   expect not wins("B.. #=H", 0, "R") and not wins("B.# #=H", 0, "RD")
   expect wins("B.# #=H", 1, "RD")
