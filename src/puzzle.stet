@@ -11,16 +11,36 @@ pub type Puzzle {
 }
   claim is_solution(@town, @scoops, @solution)
 
+// Where these moves lead from the start, or none if one of them can't be made.
+spec fn outcome(town: Town, scoops: Size, moves: [Direction]) -> Position? {
+  last = moves.last() else return Position.start(town, scoops)
+  before = try outcome(town, scoops, moves[..moves.size - 1])
+  before.after(town, last)
+}
+
 // Whether each of these moves can be made in turn, and the town is won after the last.
 fn is_solution(town: Town, scoops: Size, moves: [Direction]) -> Bool {
+  claim result
+    == (outcome(town, scoops, moves) is some(end) and every house in town.houses {
+      end.visited.has(house) and footpaths.can_reach_bakery(town, end, house)
+    })
+
   var current = Position.start(town, scoops)
-  for direction in moves { current = current.after(town, direction) else return false }
+  for done, direction in moves {
+    invariant outcome(town, scoops, moves[..done]) == current
+
+    current = current.after(town, direction) else return false
+  }
+
   footpaths.is_won(town, current)
 }
 
 // Returns none unless the solution wins the town.
 pub fn Puzzle.of(take town: Town, scoops: Size, take solution: List<Direction>) -> Puzzle? {
   claim (result is not none) == is_solution(town, scoops, solution)
+  claim if result is some(made) {
+    made.town == town and made.scoops == scoops and made.solution == solution
+  }
 
   if is_solution(town, scoops, solution) { Puzzle { town, scoops, solution } } else { none }
 }
@@ -29,6 +49,9 @@ pub fn Puzzle.start(self) -> Position { Position.start(@town, @scoops) }
 
 // Returns the starting position, and the one after each move of the solution.
 pub fn Puzzle.replay(self) -> List<Position> {
+  claim result.size == @solution.size + 1
+  claim every done, reached in result { outcome(@town, @scoops, @solution[..done]) == reached }
+
   var positions: List<Position> = [@start()]
   for index, direction in @solution {
     positions.push(
