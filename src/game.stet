@@ -3,6 +3,7 @@ import ./footpaths
 import ./grid { Direction }
 import ./position { Position }
 import ./puzzle { Puzzle }
+import ./town { Town }
 
 pub type Game {
   pub readonly puzzle: Puzzle,
@@ -15,9 +16,45 @@ pub type Game {
   claim @position.scoops + @position.grit.size == @puzzle.scoops
   claim every earlier in @past { earlier.scoops + earlier.grit.size == @puzzle.scoops }
 
-pub fn Game.new(take puzzle: Puzzle) -> Game { Game { position: puzzle.start(), puzzle } }
+  // The rules are proved of one move, and this says that nothing but moves has changed the game.
+  claim is_start(@puzzle, @past.first() else @position)
+  claim every i in 1..@past.size { is_move(@puzzle.town, @past[i - 1], @past[i]) }
+  claim if @past.last() is some(before) { is_move(@puzzle.town, before, @position) }
 
-pub fn Game.is_won(self) -> Bool { footpaths.is_won(@puzzle.town, @position) }
+  // She's never inside a wall, and no scoop is wasted on a wall, on shelter or on another patch.
+  claim is_sound(@puzzle.town, @position)
+  claim every earlier in @past { is_sound(@puzzle.town, earlier) }
+
+spec fn is_start(puzzle: Puzzle, position: Position) -> Bool {
+  position.caretaker == puzzle.town.bakery
+    and position.scoops == puzzle.scoops
+    and position.grit.is_empty()
+    and position.visited.is_empty()
+}
+
+spec fn is_move(town: Town, before: Position, after: Position) -> Bool {
+  any direction: Direction { before.after(town, direction) == after }
+}
+
+spec fn is_sound(town: Town, position: Position) -> Bool {
+  town.ground(position.caretaker) is not :house | :obstacle and every i, patch in position.grit {
+    town.ground(patch) is :ice | :slope(_) and every j in 0..i { position.grit[j] != patch }
+  }
+}
+
+pub fn Game.new(take puzzle: Puzzle) -> Game {
+  claim result.puzzle == puzzle and result.past.is_empty()
+
+  Game { position: puzzle.start(), puzzle }
+}
+
+pub fn Game.is_won(self) -> Bool {
+  claim result == every house in @puzzle.town.houses {
+    @position.visited.has(house) and footpaths.can_reach_bakery(@puzzle.town, @position, house)
+  }
+
+  footpaths.is_won(@puzzle.town, @position)
+}
 
 // Returns false if she can't move that way.
 pub fn Game.step(edit self, direction: Direction) -> Bool {
