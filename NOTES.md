@@ -23,7 +23,9 @@
 - Going down or across a slope counts as run-up. A gritted slope needs no run-up to step onto.
 - Neighbors leave by any side of their house, and never cut a corner or pass through another house.
 - A neighbor with no way to the bakery waits on the nearest square to it that they can reach,
-  which may be their own house.
+  which may be their own house. Nearness is counted along rows and columns, whatever is between.
+- A neighbor turns back only if new grit gives them a route that misses the square they're on. So
+  one who has reached the bakery stays there, until an undo or a restart.
 - Neighbors never block a slide, or each other.
 - After a win she can't slide, but undo and restart still work.
 - Par is the length of the recorded solution, and the sack holds just the scoops that it spills.

@@ -57,6 +57,9 @@ pub fn Neighbor.status(self, town: Town, position: Position) -> Status {
 // Call this after a move. It's no good after an undo, which may take the grit from under a trail.
 pub fn Neighbor.reroute(edit self, game: Game) {
   @route = footpaths.route(game.puzzle.town, game.position, @house)
+
+  // Nobody goes back just to come to the same square by a shorter way.
+  if @route.find(@spot()) is some(index) { @trail = copy @route[..index + 1] }
 }
 
 // Takes one step along the route, or one step back if new grit has opened a better way.

@@ -1,3 +1,4 @@
+import ./grid { Direction }
 import ./helpers { at, puzzle_of }
 
 test "a neighbor turns back, through the house, when grit opens a way on its other side" {
@@ -11,4 +12,16 @@ test "a neighbor turns back, through the house, when grit opens a way on its oth
   }
 
   expect walked == [at(3, 1), at(3, 0), at(2, 0), at(1, 0), at(0, 0)]
+}
+
+// This happened on the recorded solution of town 79.
+test "a neighbor who has arrived stays in the bakery when grit opens a shorter way" {
+  var attempt = Game.new(puzzle_of("B.H === =## =H#", 1, "DRRLLDD"))
+  for direction in [Direction.down, :right, :right, :left] { expect attempt.step(direction) }
+  var ada = copy settled(attempt)[0]
+  expect ada.spot() == at(0, 0)
+
+  expect attempt.step(:up) and attempt.position.grit == [at(1, 0)]
+  ada.reroute(attempt)
+  expect ada.spot() == at(0, 0) and not ada.is_walking()
 }
