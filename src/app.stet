@@ -17,6 +17,30 @@ pub type App {
   pub readonly notice: Text = "",
   pub is_help_open: Bool = false,
 }
+  claim @game.puzzle == @page.puzzle
+  claim @glide.is_empty() or not @game.past.is_empty()
+
+  // Each house has its neighbor, whose walk is safe on the grit that's shown, at every moment of
+  // the animation.
+  claim @neighbors.size == @game.puzzle.town.houses.size
+  claim every index, neighbor in @neighbors {
+    neighbor.house == @game.puzzle.town.houses[index]
+      and neighbor.fits(@game.puzzle.town, shown(@game, @glide))
+  }
+
+spec fn shown(game: Game, glide: [Spot]) -> Position {
+  if glide.is_empty() { game.position } else { game.past.last() else game.position }
+}
+
+// No neighbor is ever shown on bare ice, in another's house, or out of doors before their visit.
+pub proof fn nobody_is_shown_on_ice(app: App) {
+  claim every neighbor in app.neighbors {
+    neighbor.spot() == neighbor.house
+      or (app.shown_position().visited.has(neighbor.house)
+        and app.shown_position().has_footing(app.game.puzzle.town, neighbor.spot())
+        and not app.game.puzzle.town.ground(neighbor.spot()).is_solid())
+  }
+}
 
 pub fn App.new(take page: Page) -> App {
   fresh = Game.new(page.puzzle)
@@ -30,6 +54,8 @@ fn App.turn_to(edit self, number: TownNumber) { self = App.new(atlas.page(number
 
 // The grit, the sack and the visits to show, which don't change until she's seen to stop.
 pub fn App.shown_position(self) -> read Position {
+  claim result == shown(@game, @glide)
+
   if @is_gliding() { @game.past[@game.past.size - 1] } else { @game.position }
 }
 
@@ -61,6 +87,8 @@ pub fn App.glide_on(edit self) {
 }
 
 fn App.end_glide(edit self) {
+  prove every neighbor in @neighbors { neighbor.has_safe_trail(@game.puzzle.town, @game.position) }
+
   @glide.clear()
   for edit neighbor in @neighbors { neighbor.reroute(@game) }
 }

@@ -27,6 +27,15 @@ spec fn steps_to_bakery(town: Town, spot: Spot) -> Int {
   (spot.x - town.bakery.x).abs() + (spot.y - town.bakery.y).abs()
 }
 
+// Whether no square that can be reached from a house is nearer to the bakery than `spot`.
+pub spec fn is_nearest(town: Town, position: Position, house: Spot, spot: Spot) -> Bool {
+  every other: Spot {
+    if can_reach(town, position, house, other) {
+      steps_to_bakery(town, spot) <= steps_to_bakery(town, other)
+    }
+  }
+}
+
 // Whether no safe step leads from this square to one that isn't among `walks`.
 spec fn is_explored(
   town: Town,
@@ -54,8 +63,24 @@ proof fn stays_within(
   if at > 0 { stays_within(town, position, walks, walk, at - 1) }
 }
 
+// Every square of the first `rows` rows of a town.
+spec fn squares(town: Town, rows: Int) -> [Spot] {
+  claim every spot: Spot {
+    if town.contains(spot) and spot.y < rows { result.has(spot) }
+  }
+
+  if rows <= 0 { return [] }
+  row = range_list(0, town.width()).map(x => Spot { x, y: rows - 1 })
+  prove every spot: Spot {
+    if town.contains(spot) and spot.y == rows - 1 { row[spot.x] == spot and row.has(spot) }
+  }
+
+  squares(town, rows - 1) + row
+}
+
 // Returns each square that can be reached from a house, with a shortest walk to it.
 fn walks_from(town: Town, position: Position, house: Spot) -> Map<Spot, List<Spot>> {
+  claim terminates
   claim result.has(house)
   claim every end, walk in result {
     walk.first() == house and walk.last() == end and is_safe_walk(town, position, walk)
@@ -65,7 +90,13 @@ fn walks_from(town: Town, position: Position, house: Spot) -> Map<Spot, List<Spo
 
   var walks = Map<Spot, List<Spot>>(), queue: List<Spot> = [house], done: Size = 0
   walks[house] = [house]
+  spec var unseen = squares(town, town.height()) + position.grit
   while done < queue.size {
+    decreases unseen.size + queue.size - done
+    invariant every spot: Spot {
+      if position.has_footing(town, spot) { walks.has(spot) or unseen.has(spot) }
+    }
+
     invariant every spot: Spot { walks.has(spot) == queue.has(spot) }
     invariant every end, walk in walks {
       walk.first() == house and walk.last() == end and is_safe_walk(town, position, walk)
@@ -75,7 +106,9 @@ fn walks_from(town: Town, position: Position, house: Spot) -> Map<Spot, List<Spo
 
     from = queue[done]
     sides = [from.next(:up), from.next(:down), from.next(:left), from.next(:right)]
+    spec work = unseen.size + queue.size
     for side, to in sides {
+      invariant unseen.size + queue.size <= work
       invariant every i in 0..side {
         if position.has_footing(town, sides[i]) { walks.has(sides[i]) }
       }
@@ -84,6 +117,7 @@ fn walks_from(town: Town, position: Position, house: Spot) -> Map<Spot, List<Spo
         so_far = walks.get(from) else panic("every square in the queue has a walk")
         walks[to] = so_far + [to]
         queue.push(to)
+        spec unseen = unseen.filter(spot => spot != to)
       }
     }
 
@@ -119,11 +153,7 @@ pub fn route(town: Town, position: Position, house: Spot) -> List<Spot> {
 
   // If there's none, no square that they could safely reach is nearer to it than where they wait.
   claim if position.visited.has(house) {
-    every other: Spot {
-      if can_reach(town, position, house, other) {
-        steps_to_bakery(town, result[result.size - 1]) <= steps_to_bakery(town, other)
-      }
-    }
+    is_nearest(town, position, house, result[result.size - 1])
   }
 
   if not position.visited.has(house) { return [house] }
