@@ -43,6 +43,8 @@ pub proof fn nobody_is_shown_on_ice(app: App) {
 }
 
 pub fn App.new(take page: Page) -> App {
+  claim result.page == page and result.game.past.is_empty() and not result.is_gliding()
+
   fresh = Game.new(page.puzzle)
   App { page, neighbors: neighbors.settled(fresh), game: fresh }
 }
@@ -64,6 +66,17 @@ pub fn App.shown_caretaker(self) -> Spot { @glide.first() else @game.position.ca
 pub fn App.is_gliding(self) -> Bool { not @glide.is_empty() }
 
 pub fn App.step(edit self, direction: Direction) {
+  // After a win she can't slide. Before it, a key makes just the move that the rules give.
+  claim if (old @game).is_won() {
+    self == old self
+  } else if (old @game).position.after(@game.puzzle.town, direction) is some(next) {
+    @game.position == next and @game.past == (old @game).past + [(old @game).position]
+  } else {
+    @game == old @game
+  }
+
+  claim @page == old @page
+
   if @game.is_won() { return }
   @end_glide()
   before = copy @game.position
@@ -83,6 +96,8 @@ pub fn App.step(edit self, direction: Direction) {
 
 // Shows her one square further along her slide.
 pub fn App.glide_on(edit self) {
+  claim @game == old @game
+
   if @glide.size > 1 { _ = @glide.remove(0) } else { @end_glide() }
 }
 
@@ -94,18 +109,34 @@ fn App.end_glide(edit self) {
 }
 
 pub fn App.walk_neighbors(edit self) {
+  claim @game == old @game
+
   for edit neighbor in @neighbors { neighbor.walk() }
 }
 
 pub fn App.undo(edit self) {
+  claim if (old @game).past.is_empty() {
+    @game == old @game
+  } else {
+    @game.past + [@game.position] == (old @game).past
+  }
+
+  claim @page == old @page and not @is_gliding()
+
   @notice = if @game.undo() { "" } else { "There's nothing to undo." }
   @glide.clear()
   @neighbors = neighbors.settled(@game)
 }
 
-pub fn App.restart(edit self) { self = App.new(@page) }
+pub fn App.restart(edit self) {
+  claim @page == old @page and @game.past.is_empty() and not @is_gliding()
+
+  self = App.new(@page)
+}
 
 pub fn App.give_hint(edit self) {
+  claim @game == old @game
+
   if @game.is_won() { return }
   @notice = match hint.for_game(@game) {
     :go(direction) => "Try {direction.name} {direction.arrow}"

@@ -88,6 +88,9 @@ pub fn Position.slide(self, town: Town, direction: Direction) -> Slide {
 
 // Returns the squares of a slide in order, without the one that she starts on.
 pub fn Position.squares_entered(self, town: Town, direction: Direction) -> List<Spot> {
+  claim result.size == @slide(town, direction).length
+  claim every index, spot in result { spot == @caretaker.ahead(direction, index + 1) }
+
   List.filled_by(@slide(town, direction).length, index => @caretaker.ahead(direction, index + 1))
 }
 
