@@ -190,6 +190,17 @@ fn shortlist(drafts: [Puzzle], count: Size) -> List<Puzzle> {
   rated.first_items(count).map(((_, index)) => drafts[index])
 }
 
+// Tightening can leave a shortcut, since a sack that runs out sooner puts fewer patches in the way.
+fn is_par_shortest(draft: Puzzle) -> Bool {
+  solver.solve(draft.town, draft.start(), max_searched) is :solved(moves)
+    and moves.size == draft.solution.size
+}
+
+// Returns the most appealing draft that can't be won in fewer moves than its par.
+fn best_of(drafts: [Puzzle]) -> Puzzle? {
+  shortlist(drafts, drafts.size).first_where(draft => is_par_shortest(draft))
+}
+
 // The same seed always gives the same town. More `tries` take longer, and give a better one.
 pub fn build(seed: Int, plan: Plan, tries: Size = 4000) -> Puzzle {
   require tries > 0
@@ -201,6 +212,6 @@ pub fn build(seed: Int, plan: Plan, tries: Size = 4000) -> Puzzle {
 
     // A shortcut may spoil a sketch, but solving is too slow to try on all of them.
     finished = shortlist(sketches, max_solved).filter_map(draft => tightened(draft))
-    if shortlist(finished, 1) is [best] { return best }
+    if best_of(finished) is some(best) { return best }
   }
 }
