@@ -1,0 +1,150 @@
+// A player who types keys and reads the screen. It knows the pictures only by their looks, and uses
+// nothing from art or board, so that a slip there can't be on both sides of a test.
+import extra/term_ui as ui
+import extra/tui { Frame }
+import ./app { App }
+import ./atlas { Page }
+import ./grid { Direction, Spot }
+import ./puzzle { Puzzle }
+import ./view
+
+// `floor` is a map's symbol, or * for grit, or ? for bare ground that a figure hides.
+pub data Square {
+  spot: Spot,
+  floor: Char,
+  // A house's initial, followed by its tick if it has one.
+  door: Text,
+  has_caretaker: Bool,
+  // The initials of the neighbors who are here.
+  people: List<Char>,
+  landing: Direction?,
+}
+
+// `sidebar` and `message` have no blank lines, and just one space between words.
+pub data Screen { text: Text, rows: List<List<Square>>, sidebar: List<Text>, message: Text }
+
+table floor_for(top_row: Str) -> Char? {
+  "     " => '.'
+  " ^ ^ " => '^'
+  " v v " => 'v'
+  " < < " => '<'
+  " > > " => '>'
+  "╥─╥─╥" => '='
+  "░▒░▒░" => '*'
+  "BREAD" => 'B'
+  "▗▟█▙▖" => 'H'
+  " ▟█▙ " => '#'
+  else    => none
+}
+
+// A figure covers the middle of a square, and leaves its edges.
+table floor_around(edge: Char) -> Char? {
+  ' '  => '?'
+  '╥'  => '='
+  '░'  => '*'
+  else => none
+}
+
+table landing_for(symbol: Char) -> Direction? {
+  '↑'  => :up
+  '↓'  => :down
+  '←'  => :left
+  '→'  => :right
+  else => none
+}
+
+fn text_of(symbols: [Char]) -> Text { symbols.map(symbol => "{symbol}").join("") }
+fn squeezed(line: Str) -> Text { line.words().list().join(" ") }
+
+fn read_square(spot: Spot, top: [Char], bottom: [Char]) -> Square {
+  has_figure = top[2] == '@' or top[1] == '('
+  seen = if has_figure { floor_around(top[0]) } else { floor_for(text_of(top)) }
+  floor = seen else panic("nobody could tell what {text_of(top)} is")
+  if floor is '^' | 'v' | '<' | '>' { expect bottom[1] == floor and bottom[3] == floor }
+  marks = (if has_figure { top + bottom } else { copy bottom }).filter(
+    symbol => symbol is 'A'..='Z' | '✓'
+  )
+  Square {
+    spot,
+    floor,
+    door: if floor == 'H' { text_of(marks) } else { "" },
+    has_caretaker: top[2] == '@' or bottom[2] == '@',
+    people: if floor == 'H' { [] } else { marks.sorted() },
+    landing: landing_for(bottom[2]),
+  }
+}
+
+// The board is the first block of cells that have a background.
+fn read_screen(frame: Frame) -> Screen {
+  text = frame.text()
+  lines = text.lines().map(line => line.char_list() + List.filled(frame.columns, ' '))
+  painted = frame.runs().map(runs => {
+    runs.flat_map(run => List.filled(run.text.char_count(), run.style.background is not :usual))
+  })
+
+  top = painted.find_where(row => row.has(true))
+    else return Screen { text, rows: [], sidebar: [], message: "" }
+  left = painted[top].find(true) else panic("the row is painted")
+  width = painted[top].count(is_painted => is_painted) / 5
+  height = painted.count(row => row.get(left) == true) / 2
+  rows = List.filled_by(height, y => List.filled_by(width, x => {
+    (column, row) = (left + 5 * x, top + 2 * y)
+    read_square(Spot { x, y }, lines[row][column..column + 5], lines[row + 1][column..column + 5])
+  }))
+
+  message_row = frame.rows - 3
+  sidebar = lines[top..message_row].map(line => squeezed(text_of(line[left + 5 * width..])))
+  message = squeezed(text_of(lines[message_row] + lines[message_row + 1]))
+  Screen { text, rows, sidebar: sidebar.filter(line => not line.is_empty()), message }
+}
+
+pub fn Screen.squares(self) -> List<Square> { @rows.flat_map(row => copy row) }
+
+// The floors, in the form that `Town.parse` reads.
+pub fn Screen.map(self) -> Text { @rows.map(row => text_of(row.map(it => it.floor))).join(" ") }
+
+pub fn Screen.caretakers(self) -> List<Spot> {
+  @squares().filter(square => square.has_caretaker).map(square => square.spot)
+}
+
+pub fn Screen.landings(self, direction: Direction) -> List<Spot> {
+  @squares().filter(square => square.landing == direction).map(square => square.spot)
+}
+
+// Where a neighbor is seen out of doors.
+pub fn Screen.sightings(self, initial: Char) -> List<Spot> {
+  @squares().filter(square => square.people.has(initial)).map(square => square.spot)
+}
+
+// A Session runs the view with no terminal.
+pub data Player { state: App, session: ui.Session }
+
+pub fn Player.new(take page: Page, size: (Int, Int) = (80, 24)) -> Player {
+  Player { state: App.new(page), session: ui.Session.new(size) }
+}
+
+pub fn practice_page(take puzzle: Puzzle) -> Page {
+  Page { number: 1, name: "Practice", advice: "Mind the ice.", puzzle }
+}
+
+pub table arrow_key(direction: Direction) -> Str {
+  :up    => "\x1b[A"
+  :down  => "\x1b[B"
+  :right => "\x1b[C"
+  :left  => "\x1b[D"
+}
+
+fn Player.render(edit self) -> Frame {
+  @session.render((edit provider) => with ui.View = edit provider { view.show(edit @state) })
+}
+
+pub fn Player.look(edit self) -> Screen { read_screen(@render()) }
+
+// Types these keys, and returns the screen once everyone has stopped moving.
+pub fn Player.play(edit self, keys: Str) -> Screen {
+  @session.send_keys(keys)
+  loop {
+    frame = @render()
+    @session.advance(@session.next_timeout() else return read_screen(frame))
+  }
+}
