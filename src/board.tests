@@ -87,33 +87,116 @@ test "the board is true at each move of each town's solution, and of undoing it"
 
 type Move = slide(Direction) | recorded | undo | restart
 
+fn direction_of(move: Move, game: Game) -> Direction? {
+  match move {
+    :slide(direction) => direction
+    :recorded => game.puzzle.solution.get(game.past.size)
+    :undo | :restart => none
+  }
+}
+
+fn keys_of(move: Move, game: Game) -> Text {
+  if direction_of(move, game) is some(direction) { return screen.arrow_key(direction) }
+  if move is :undo { "u" } else if move is :restart { "r" } else { "" }
+}
+
 test "the board is true after any moves, in any town" (number: TestTown, moves: List<Move>) {
   set_time_limit(120s)
   page = test_page(number)
   var player = Player(page), model = Game.new(page.puzzle)
   for move in moves.first_items(30) {
-    var keys = ""
-    direction = match move {
-      :slide(way) => way
-      :recorded => page.puzzle.solution.get(model.past.size)
-      :undo | :restart => none
+    seen = player.play(keys_of(move, model))
+    if direction_of(move, model) is some(direction) and not model.is_won() {
+      _ = model.step(direction)
     }
 
-    if direction is some(way) {
-      if not model.is_won() { _ = model.step(way) }
-      keys = screen.arrow_key(way)
-    }
-
-    if move is :undo {
-      _ = model.undo()
-      keys = "u"
-    }
-
-    if move is :restart {
-      model = Game.new(page.puzzle)
-      keys = "r"
-    }
-
-    expect_board_shows(player.play(keys), model)
+    if move is :undo { _ = model.undo() }
+    if move is :restart { model = Game.new(page.puzzle) }
+    expect_board_shows(seen, model)
   }
+}
+
+// Checks any frame by what's on the screen alone, as a player would judge it.
+fn expect_nobody_slips(seen: Screen, sack: Size) {
+  squares = seen.squares()
+  for square in squares {
+    for initial in square.people {
+      expect square.floor is '*' | '=' | 'B' and seen.sightings(initial) == [square.spot]
+      expect squares.any(home => home.door == "{initial}✓")
+    }
+  }
+
+  expect seen.caretakers().size == 1
+  expect seen.sidebar[0] == "Scoops: {sack - seen.map().count("*")}"
+}
+
+// Someone who isn't seen out of doors is at home.
+fn whereabouts(seen: Screen) -> List<Spot> {
+  seen.squares().filter(square => square.floor == 'H').map(home => {
+    seen.sightings(home.door.char_list()[0]).first() else home.spot
+  })
+}
+
+// Lets time pass a frame at a time. Nobody may slip, or skip a square.
+fn watch(edit player: Player, max_frames: Size) {
+  var before = player.look()
+  for _ in 0..max_frames {
+    expect_nobody_slips(before, player.state.page.puzzle.scoops)
+    player.session.advance(player.session.next_timeout() else return)
+    after = player.look()
+    expect before.caretakers()[0].distance(after.caretakers()[0]) <= 1
+    for index, spot in whereabouts(before) { expect spot.distance(whereabouts(after)[index]) <= 1 }
+    before = after
+  }
+
+  expect_nobody_slips(before, player.state.page.puzzle.scoops)
+}
+
+test "in each town, neighbors walk a square at a time on grit and shelter, at any pace of play" {
+  set_time_limit(120s)
+  page = test_page(each(0..=16))
+  frames_per_move = each(0, 3, 1000)
+  var player = Player(page)
+  for direction in page.puzzle.solution {
+    player.session.send_keys(screen.arrow_key(direction))
+    watch(edit player, frames_per_move)
+  }
+
+  watch(edit player, 1000)
+  expect whereabouts(player.look()).all(spot => spot == page.puzzle.town.bakery)
+}
+
+test "nobody slips in any town, however moves and frames interleave" (
+  number: TestTown,
+  skipped: u8,
+  moves: List<(Move, u8)>,
+) {
+  set_time_limit(120s)
+  page = test_page(number)
+  var player = Player(page)
+
+  // Random moves seldom bring anyone out, so this begins partway through the solution.
+  solution = page.puzzle.solution
+  for direction in solution[..solution.size - 1 - skipped % solution.size] {
+    player.state.step(direction)
+  }
+
+  for (move, frames) in moves.first_items(20) {
+    player.session.send_keys(keys_of(move, player.state.game))
+    watch(edit player, frames % 16)
+  }
+}
+
+test "she's seen on each square of a slide, with no arrows, and the patch falls at its end" {
+  var player = Player(sampler_page())
+  _ = player.play("w")
+  player.session.send_keys("d")
+  for x in 1..=4 {
+    seen = player.look()
+    expect seen.caretakers() == [at(x, 0)] and seen.map().count("*") == 1
+    expect seen.squares().all(square => square.landing is none)
+    player.session.advance(player.session.next_timeout() else panic("she's still sliding"))
+  }
+
+  expect player.look().rows[0][4].floor == '*'
 }
