@@ -1,32 +1,14 @@
-// A Session runs the view with no terminal.
 import ./atlas { Page }
-import ./helpers { puzzle_of }
+import ./helpers { at, puzzle_of }
+import ./screen { Player }
 
-fn practice() -> App {
-  App.new(Page {
-    number: 1,
-    name: "Practice",
-    advice: "",
-    puzzle: puzzle_of("..... ..... B=.H#", 3, "RR"),
-  })
-}
-
-fn render(edit session: ui.Session, edit state: App) -> Text {
-  session.render((edit provider) => with ui.View = edit provider { show(edit state) }).text()
-}
-
-// Returns the text on the screen once everyone has stopped moving.
-fn settle(edit session: ui.Session, edit state: App) -> Text {
-  loop {
-    shown = render(edit session, edit state)
-    session.advance(session.next_timeout() else return shown)
-  }
+fn practice() -> Page {
+  screen.practice_page(puzzle_of("..... ..... B=.H#", 3, "RR"))
 }
 
 fn screen_after(keys: Str, size: (Int, Int) = (80, 24)) -> Text {
-  var state = practice(), session = ui.Session.new(size)
-  session.send_keys(keys)
-  settle(edit session, edit state)
+  var player = Player(practice(), size)
+  player.play(keys).text
 }
 
 test "the screen shows the town and the keys" {
@@ -37,6 +19,30 @@ test "the screen shows the town and the keys" {
 test "arrows, WASD and HJKL all slide" {
   expect screen_after("").contains("Scoops: 3")
   expect screen_after(each("\x1b[A", "w", "k")).contains("Scoops: 2")
+}
+
+// She starts in the middle, and can slide each way.
+fn crossroads() -> Page {
+  screen.practice_page(puzzle_of("..... ..... ..B.. ..==. ...H.", 9, "DR"))
+}
+
+test "each key slides her its own way" {
+  (keys, end) = each(
+    (["\x1b[A", "w", "k"], at(2, 0)),
+    (["\x1b[B", "s", "j"], at(2, 3)),
+    (["\x1b[D", "a", "h"], at(0, 2)),
+    (["\x1b[C", "d", "l"], at(4, 2)),
+  )
+  var player = Player(crossroads())
+  expect player.play(keys[each(0..3)]).caretakers() == [end]
+}
+
+test "q quits, and a key that isn't listed does nothing" {
+  key = Char(u8(each(32..127)))
+  var player = Player(crossroads())
+  before = player.play("w")
+  expect (player.play("{key}") != before) == "asdhjluzrtn?".chars.has(key)
+  expect player.session.has_quit() == (key == 'q')
 }
 
 test "the last visit wins, and then she stays put" {
@@ -58,14 +64,14 @@ test "a window that's too small says so" {
 test "t gives a hint" { expect screen_after("t").contains("Try right") }
 
 test "a slide is shown square by square, and the grit falls at its end" {
-  var state = practice(), session = ui.Session.new((80, 24))
-  session.send_keys("w")
+  var player = Player(practice())
+  player.session.send_keys("w")
   for y in [1, 0] {
-    expect render(edit session, edit state).contains("Scoops: 3") and state.shown_caretaker().y == y
-    session.advance(slide_pace)
+    expect player.look().text.contains("Scoops: 3") and player.state.shown_caretaker().y == y
+    player.session.advance(slide_pace)
   }
 
-  expect render(edit session, edit state).contains("Scoops: 2")
+  expect player.look().text.contains("Scoops: 2")
 }
 
 test "n and p change the town, and so does Enter after a win" {
@@ -73,27 +79,33 @@ test "n and p change the town, and so does Enter after a win" {
   expect screen_after(each("p", "\r")) == screen_after("")
 }
 
+test "changing towns forgets the moves" {
+  var player = Player(atlas.page(2))
+  fresh = player.look()
+  expect player.play("w") != fresh and player.play(each("np", "pn")) == fresh
+}
+
 test "following the tips wins a town at par, in a terminal of 80 by 24" {
   set_time_limit(120s)
-  var state = App.new(atlas.page(each(1..=19))), session = ui.Session.new((80, 24))
-  expect render(edit session, edit state).words().list().join(" ").contains(state.page.advice)
-  for _ in state.page.puzzle.solution {
-    session.send_keys("t")
-    shown = render(edit session, edit state)
+  var player = Player(atlas.page(each(1..=19)))
+  expect player.look().text.words().list().join(" ").contains(player.state.page.advice)
+  for _ in player.state.page.puzzle.solution {
+    player.session.send_keys("t")
+    shown = player.look().text
     direction =
       Direction.all.first_where(way => shown.contains("Try {way.name}")) else panic("no tip")
-    session.send_event(:key(keys_for(direction)[0], :plain))
+    player.session.send_event(:key(keys_for(direction)[0], :plain))
   }
 
-  shown = settle(edit session, edit state)
+  shown = player.play("").text
   expect shown.contains("not a step wasted")
-  expect shown.count("at the bakery") == state.page.puzzle.town.houses.size
+  expect shown.count("at the bakery") == player.state.page.puzzle.town.houses.size
 }
 
 test "a full bakery still shows its sign" {
-  var state = App.new(atlas.page(16)), session = ui.Session.new((80, 24))
-  for direction in copy state.page.puzzle.solution { state.step(direction) }
-  shown = settle(edit session, edit state)
+  var player = Player(atlas.page(16))
+  for direction in copy player.state.page.puzzle.solution { player.state.step(direction) }
+  shown = player.play("").text
   expect shown.contains("BREAD") and shown.contains("AC▞DB")
 }
 
@@ -108,27 +120,27 @@ test "however keys and time interleave, neighbors are shown at home or on safe g
   inputs: List<Input>,
   skipped: u8,
 ) {
-  var state = App.new(atlas.page(4)), session = ui.Session.new((80, 24))
-  solution = copy state.page.puzzle.solution
-  for direction in solution.first_items(skipped % 10) { state.step(direction) }
+  var player = Player(atlas.page(4))
+  solution = copy player.state.page.puzzle.solution
+  for direction in solution.first_items(skipped % 10) { player.state.step(direction) }
   for input in inputs.first_items(30) {
     match input {
-      :slide(direction) => session.send_event(:key(keys_for(direction)[0], :plain))
-      :recorded_move => if solution.get(state.game.past.size) is some(direction) {
-        state.step(direction)
+      :slide(direction) => player.session.send_event(:key(keys_for(direction)[0], :plain))
+      :recorded_move => if solution.get(player.state.game.past.size) is some(direction) {
+        player.state.step(direction)
       }
-      :undo => session.send_keys("u")
-      :restart => session.send_keys("r")
-      :tip => session.send_keys("t")
-      :wait(ms) => session.advance(Duration.from_ms(ms))
-      :resize(columns, rows) => session.resize((columns / 2, rows / 8))
+      :undo => player.session.send_keys("u")
+      :restart => player.session.send_keys("r")
+      :tip => player.session.send_keys("t")
+      :wait(ms) => player.session.advance(Duration.from_ms(ms))
+      :resize(columns, rows) => player.session.resize((columns / 2, rows / 8))
     }
 
-    _ = render(edit session, edit state)
-    shown = state.shown_position()
-    for neighbor in state.neighbors {
+    _ = player.look()
+    shown = player.state.shown_position()
+    for neighbor in player.state.neighbors {
       is_safe = shown.visited.has(neighbor.house)
-        and shown.has_footing(state.page.puzzle.town, neighbor.spot())
+        and shown.has_footing(player.state.page.puzzle.town, neighbor.spot())
       expect neighbor.spot() == neighbor.house or is_safe
     }
   }
