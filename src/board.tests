@@ -1,4 +1,4 @@
-// These read the board from the screen, and set it beside what the rules say.
+// These read the board and the words around it from the screen, and set them beside the rules.
 import ./atlas { Page }
 import ./footpaths
 import ./game { Game }
@@ -42,7 +42,6 @@ table symbol_for(ground: Ground) -> Char {
   :obstacle      => '#'
 }
 
-// Checks a screen on which everyone has stopped moving.
 fn expect_board_shows(seen: Screen, model: Game) {
   (streets, now) = (model.puzzle.town, model.position)
   expect seen.rows.size == streets.height() and seen.rows[0].size == streets.width()
@@ -66,6 +65,35 @@ fn expect_board_shows(seen: Screen, model: Game) {
   }
 }
 
+fn expect_words_show(seen: Screen, model: Game) {
+  (streets, now) = (model.puzzle.town, model.position)
+  (moves, par) = (model.past.size, model.puzzle.solution.size)
+  var sidebar: List<Text> = ["Scoops: {now.scoops}"]
+  sidebar.push(("● ".repeat(now.scoops) + "○ ".repeat(model.puzzle.scoops - now.scoops)).trim())
+  sidebar.push("Moves: {moves} (par {par})")
+  for index, house in streets.houses {
+    status = if not now.visited.has(house) {
+      "not visited"
+    } else if footpaths.is_connected(streets, now, house) {
+      "at the bakery"
+    } else {
+      "needs a path"
+    }
+
+    sidebar.push("{["Ada", "Boris", "Cleo", "Dev"][index]} {status}")
+  }
+
+  expect seen.sidebar == sidebar
+  expect seen.message.contains("Warm bread") == model.is_won()
+  expect seen.message.contains("not a step wasted") == (model.is_won() and moves <= par)
+}
+
+// Checks a screen on which everyone has stopped moving.
+fn expect_screen_shows(seen: Screen, model: Game) {
+  expect_board_shows(seen, model)
+  expect_words_show(seen, model)
+}
+
 // Town 0 is the sampler.
 type TestTown = Int where 0 <= it <= 16
 
@@ -73,16 +101,16 @@ fn test_page(number: TestTown) -> Page {
   if number == 0 { sampler_page() } else { atlas.page(number) }
 }
 
-test "the board is true at each move of each town's solution, and of undoing it" {
+test "the screen is true at each move of each town's solution, and of undoing it" {
   set_time_limit(120s)
   page = test_page(each(0..=16))
   var player = Player(page), model = Game.new(page.puzzle)
   for direction in page.puzzle.solution {
     expect model.step(direction)
-    expect_board_shows(player.play(screen.arrow_key(direction)), model)
+    expect_screen_shows(player.play(screen.arrow_key(direction)), model)
   }
 
-  while model.undo() { expect_board_shows(player.play("u"), model) }
+  while model.undo() { expect_screen_shows(player.play("u"), model) }
 }
 
 type Move = slide(Direction) | recorded | undo | restart
@@ -100,7 +128,7 @@ fn keys_of(move: Move, game: Game) -> Text {
   if move is :undo { "u" } else if move is :restart { "r" } else { "" }
 }
 
-test "the board is true after any moves, in any town" (number: TestTown, moves: List<Move>) {
+test "the screen is true after any moves, in any town" (number: TestTown, moves: List<Move>) {
   set_time_limit(120s)
   page = test_page(number)
   var player = Player(page), model = Game.new(page.puzzle)
@@ -112,7 +140,7 @@ test "the board is true after any moves, in any town" (number: TestTown, moves: 
 
     if move is :undo { _ = model.undo() }
     if move is :restart { model = Game.new(page.puzzle) }
-    expect_board_shows(seen, model)
+    expect_screen_shows(seen, model)
   }
 }
 
@@ -124,6 +152,10 @@ fn expect_nobody_slips(seen: Screen, sack: Size) {
       expect square.floor is '*' | '=' | 'B' and seen.sightings(initial) == [square.spot]
       expect squares.any(home => home.door == "{initial}✓")
     }
+  }
+
+  for line in seen.sidebar.filter(it => it.ends_with("at the bakery")) {
+    expect squares.any(square => square.floor == 'B' and square.people.has(line.char_list()[0]))
   }
 
   expect seen.caretakers().size == 1

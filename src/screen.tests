@@ -74,7 +74,8 @@ fn read_square(spot: Spot, top: [Char], bottom: [Char]) -> Square {
   }
 }
 
-// The board is the first block of cells that have a background.
+// The board is the first block of cells that have a background. A screen with no line of keys, such
+// as the help, is read only as text.
 fn read_screen(frame: Frame) -> Screen {
   text = frame.text()
   lines = text.lines().map(line => line.char_list() + List.filled(frame.columns, ' '))
@@ -82,8 +83,9 @@ fn read_screen(frame: Frame) -> Screen {
     runs.flat_map(run => List.filled(run.text.char_count(), run.style.background is not :usual))
   })
 
-  top = painted.find_where(row => row.has(true))
+  keys_row = text.lines().find_where(line => line.contains("arrows slide"))
     else return Screen { text, rows: [], sidebar: [], message: "" }
+  top = painted.find_where(row => row.has(true)) else panic("there's no board")
   left = painted[top].find(true) else panic("the row is painted")
   width = painted[top].count(is_painted => is_painted) / 5
   height = painted.count(row => row.get(left) == true) / 2
@@ -92,7 +94,7 @@ fn read_screen(frame: Frame) -> Screen {
     read_square(Spot { x, y }, lines[row][column..column + 5], lines[row + 1][column..column + 5])
   }))
 
-  message_row = frame.rows - 3
+  message_row = keys_row - 2
   sidebar = lines[top..message_row].map(line => squeezed(text_of(line[left + 5 * width..])))
   message = squeezed(text_of(lines[message_row] + lines[message_row + 1]))
   Screen { text, rows, sidebar: sidebar.filter(line => not line.is_empty()), message }

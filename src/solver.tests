@@ -42,3 +42,16 @@ test "its answers agree with trying every sequence of moves" (seed: Int) {
     other => expect other == :impossible and not can_win_within(streets, start, 7)
   }
 }
+
+// The maps above are too small to reach a fingerprint's second word.
+test "each square of the largest town has a mark of its own" {
+  streets = town_of("B.......... " + "........... ".repeat(8))
+  var seen = Set<[u64; 2]>()
+  for y in 0..9 {
+    for x in 0..11 {
+      var marks = [u64(0); 2]
+      mark(edit marks, streets, Spot { x, y })
+      expect marks != [0, 0] and seen.add(marks)
+    }
+  }
+}

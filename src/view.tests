@@ -51,6 +51,42 @@ test "the last visit wins, and then she stays put" {
   expect screen_after("dda") == screen_after("dd")
 }
 
+fn message_after(page: Page, keys: Str) -> Text {
+  var player = Player(page)
+  player.play(keys).message
+}
+
+test "a win is praised at par, and not a move over" {
+  page = screen.practice_page(puzzle_of("B= =. H=", 0, "D"))
+  expect message_after(page, each("s", "dus", "drs"))
+    == "Warm bread for everyone, and not a step wasted! Press Enter for the next town."
+  expect message_after(page, each("ds", "das", "dadads"))
+    == "Warm bread for everyone! Press Enter for the next town."
+}
+
+test "the win isn't announced until she's seen to stop" {
+  var player = Player(practice())
+  _ = player.play("d")
+  player.session.send_keys("d")
+  expect player.look().message == "Mind the ice."
+  expect player.play("").message.starts_with("Warm bread")
+}
+
+test "a neighbor is on the way while walking, and then needs a path, even if the sack is empty" {
+  var player = Player(screen.practice_page(puzzle_of("B..H =.#. ====", each(1, 2), "DDRRRU")))
+  player.session.send_keys("d")
+  while player.look().sidebar.last() == "Ada not visited" { player.session.advance(slide_pace) }
+  expect player.look().sidebar.last() == "Ada on the way"
+  expect player.play("").sidebar.last() == "Ada needs a path"
+}
+
+test "she's told when a slope stops her or the sack is empty, and not otherwise" {
+  page = screen.practice_page(puzzle_of("... B.> =.. H#.", 2, "D"))
+  expect message_after(page, each("", "w", "a", "du", "dau")) == "Mind the ice."
+  expect message_after(page, each("d", "dd")).starts_with("Too steep!")
+  expect message_after(page, "wd").starts_with("The sack is empty")
+}
+
 test "undo and restart put the screen back" {
   expect screen_after("wd" + each("u", "z", "\x7f")) == screen_after("w")
   expect screen_after("ddr") == screen_after("")
@@ -61,7 +97,22 @@ test "a window that's too small says so" {
   expect screen_after("", (40, 8)).contains("needs a window")
 }
 
-test "t gives a hint" { expect screen_after("t").contains("Try right") }
+test "the size that it asks for is just enough" {
+  expect screen_after("", each((48, 11), (49, 10))).contains("49 by 11")
+  var exact = Player(practice(), (49, 11)), roomy = Player(practice())
+  expect exact.play("w").rows == roomy.play("w").rows
+    and exact.look().sidebar == roomy.look().sidebar
+}
+
+test "t gives a hint, or says how far to undo" {
+  page = screen.practice_page(puzzle_of("B=.H ..##", 1, "RR"))
+  expect screen_after("t").contains("Try right")
+  expect message_after(page, "t") == "Try right →"
+  expect message_after(page, "st")
+    == "There's no way to win from here. Undo 1 move to get back on track."
+  expect message_after(page, "dsat").contains("Undo 2 moves")
+  expect message_after(page, "ddt") == message_after(page, "dd")
+}
 
 test "a slide is shown square by square, and the grit falls at its end" {
   var player = Player(practice())
@@ -112,6 +163,21 @@ test "a full bakery still shows its sign" {
 test "the help fits the screen, and the game waits behind it" {
   expect screen_after("?").contains("Bare ice") and screen_after("?").contains("to go back")
   expect screen_after("?d" + each("?", "\x1b")) == screen_after("")
+}
+
+test "the help sets each picture beside its own words" {
+  (picture, words) = each(
+    (",@.", "You."),
+    ("░▒░▒░", "Grit."),
+    ("╥─╥─╥", "Shelter."),
+    ("^ ^", "An icy slope"),
+    ("▟█▙", "A tree."),
+    ("▗▟█▙▖", "A house."),
+    ("BREAD", "The bakery."),
+  )
+  expect screen_after("?").lines().any(line => {
+    line.trim().strip_prefix(picture) is some(rest) and rest.trim().starts_with(words)
+  })
 }
 
 type Input = slide(Direction) | recorded_move | undo | restart | tip | wait(u8) | resize(u8, u8)
