@@ -138,10 +138,17 @@ pub fn App.give_hint(edit self) {
   claim @game == old @game
 
   if @game.is_won() { return }
-  @notice = match hint.for_game(@game) {
+  @notice = words_for(hint.for_game(@game))
+}
+
+fn words_for(tip: hint.Hint) -> Text {
+  match tip {
     :go(direction) => "Try {direction.name} {direction.arrow}"
     :dead_end(undos) => "There's no way to win from here. Undo {undos.with_noun("move", "moves")} to get back on track."
     :unsure(undos) =>
       "It's hard to tell from here. Undo {undos.with_noun("move", "moves")} to get back on track."
   }
 }
+
+// A search that gives up is too slow to reach from the screen in a test.
+expect words_for(:unsure(3)) == "It's hard to tell from here. Undo 3 moves to get back on track."

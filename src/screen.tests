@@ -1,7 +1,7 @@
 // A player who types keys and reads the screen. It knows the pictures only by their looks, and uses
 // nothing from art or board, so that a slip there can't be on both sides of a test.
 import extra/term_ui as ui
-import extra/tui { Frame }
+import extra/tui { Frame, Run }
 import ./app { App }
 import ./atlas { Page }
 import ./grid { Direction, Spot }
@@ -56,6 +56,10 @@ table landing_for(symbol: Char) -> Direction? {
 fn text_of(symbols: [Char]) -> Text { symbols.map(symbol => "{symbol}").join("") }
 fn squeezed(line: Str) -> Text { line.words().list().join(" ") }
 
+fn is_legible(run: Run) -> Bool {
+  run.text.is_blank() or run.style.background is :usual or run.style.color != run.style.background
+}
+
 fn read_square(spot: Spot, top: [Char], bottom: [Char]) -> Square {
   has_figure = top[2] == '@' or top[1] == '('
   seen = if has_figure { floor_around(top[0]) } else { floor_for(text_of(top)) }
@@ -86,6 +90,7 @@ fn read_screen(frame: Frame) -> Screen {
   keys_row = text.lines().find_where(line => line.contains("arrows slide"))
     else return Screen { text, rows: [], sidebar: [], message: "" }
   top = painted.find_where(row => row.has(true)) else panic("there's no board")
+  expect frame.runs().all(runs => runs.all(run => is_legible(run)))
   left = painted[top].find(true) else panic("the row is painted")
   width = painted[top].count(is_painted => is_painted) / 5
   height = painted.count(row => row.get(left) == true) / 2

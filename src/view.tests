@@ -14,6 +14,7 @@ fn screen_after(keys: Str, size: (Int, Int) = (80, 24)) -> Text {
 test "the screen shows the town and the keys" {
   expect screen_after("").contains("BREAD")
   expect screen_after("").contains("quit")
+  expect screen_after("").contains("Town 1: Practice")
 }
 
 test "arrows, WASD and HJKL all slide" {
@@ -64,11 +65,11 @@ test "a win is praised at par, and not a move over" {
     == "Warm bread for everyone! Press Enter for the next town."
 }
 
-test "the win isn't announced until she's seen to stop" {
+test "the visit isn't ticked, nor the win announced, until she's seen to stop" {
   var player = Player(practice())
   _ = player.play("d")
   player.session.send_keys("d")
-  expect player.look().message == "Mind the ice."
+  expect player.look().message == "Mind the ice." and not player.look().text.contains("✓")
   expect player.play("").message.starts_with("Warm bread")
 }
 
