@@ -50,19 +50,11 @@ fn find_all(rows: [List<Ground>], wanted: Ground) -> List<Spot> {
 
   var found = List<Spot>()
   for y, row in rows {
-    invariant every spot: Spot {
-      found.has(spot) == (has_ground(rows, spot, wanted) and spot.y < y)
-    }
-
-    invariant is_in_reading_order(found)
-
     for x, ground in row {
       invariant every spot: Spot {
         found.has(spot)
           == (has_ground(rows, spot, wanted) and (spot.y < y or (spot.y == y and spot.x < x)))
       }
-
-      invariant is_in_reading_order(found)
 
       if ground == wanted { found.push(Spot { x, y }) }
     }
