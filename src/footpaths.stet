@@ -90,6 +90,8 @@ fn walks_from(town: Town, position: Position, house: Spot) -> Map<Spot, List<Spo
 
   var walks = Map<Spot, List<Spot>>(), queue: List<Spot> = [house], done: Size = 0
   walks[house] = [house]
+
+  // The search ends, since each square that joins the queue leaves this list.
   spec var unseen = squares(town, town.height()) + position.grit
   while done < queue.size {
     decreases unseen.size + queue.size - done
