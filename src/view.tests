@@ -105,6 +105,11 @@ test "the size that it asks for is just enough" {
     and exact.look().sidebar == roomy.look().sidebar
 }
 
+test "the first town's advice is whole in a narrow window" {
+  var player = Player(atlas.page(1), (59, 40))
+  expect player.look().text.contains("where you stop.")
+}
+
 test "t gives a hint, or says how far to undo" {
   page = screen.practice_page(puzzle_of("B=.H ..##", 1, "RR"))
   expect screen_after("t").contains("Try right")
@@ -164,6 +169,11 @@ test "a full bakery still shows its sign" {
 test "the help fits the screen, and the game waits behind it" {
   expect screen_after("?").contains("Bare ice") and screen_after("?").contains("to go back")
   expect screen_after("?d" + each("?", "\x1b")) == screen_after("")
+}
+
+test "the help can be read to its end in a small window, and says how to go back" {
+  expect screen_after("?", (59, 14)).contains("to go back")
+  expect screen_after("?" + screen.arrow_key(:down).repeat(30), (59, 14)).contains("The bakery.")
 }
 
 test "the help sets each picture beside its own words" {
