@@ -105,6 +105,9 @@ fn read_screen(frame: Frame) -> Screen {
   Screen { text, rows, sidebar: sidebar.filter(line => not line.is_empty()), message }
 }
 
+// All of the text, with just one space between words, wherever the lines were broken.
+pub fn Screen.words(self) -> Text { squeezed(@text) }
+
 pub fn Screen.squares(self) -> List<Square> { @rows.flat_map(row => copy row) }
 
 // The floors, in the form that `Town.parse` reads.

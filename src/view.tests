@@ -1,6 +1,6 @@
 import ./atlas { Page }
 import ./helpers { at, puzzle_of }
-import ./screen { Player }
+import ./screen { Player, Screen }
 
 fn practice() -> Page {
   screen.practice_page(puzzle_of("..... ..... B=.H#", 3, "RR"))
@@ -110,6 +110,36 @@ test "the first town's advice is whole in a narrow window" {
   expect player.look().text.contains("where you stop.")
 }
 
+// Checks that the window has the whole of what a roomy one has, or else asks for a size that does.
+fn expect_whole_or_refused(edit player: Player, size: (Int, Int), roomy: Screen) {
+  player.session.resize(size)
+  if player.look().words().cut_text("needs a window of ").1 is some(rest) {
+    [columns, "by", rows, ..] = rest.replace(".", "").words().list() else panic("no size is given")
+    asked = (columns.to_int() else panic("no width"), rows.to_int() else panic("no height"))
+    expect (asked.0 > size.0 or asked.1 > size.1) and asked.0 <= 80 and asked.1 <= 24
+    player.session.resize(asked)
+  }
+
+  expect player.look().words() == roomy.words() and player.look().rows == roomy.rows
+}
+
+test "no window cuts off any of a town's squares or words" {
+  set_time_limit(120s)
+  var player = Player(atlas.page(each(1..=19)), (120, 40))
+  is_won = each(false, true)
+  if is_won {
+    for direction in copy player.state.page.puzzle.solution { player.state.step(direction) }
+  }
+
+  roomy = player.play("")
+  (board_columns, board_rows) = (5 * roomy.rows[0].size, 2 * roomy.rows.size)
+  for columns in board_columns + 23..=80 {
+    for rows in board_rows + 4..=board_rows + 7 {
+      expect_whole_or_refused(edit player, (columns, rows), roomy)
+    }
+  }
+}
+
 test "t gives a hint, or says how far to undo" {
   page = screen.practice_page(puzzle_of("B=.H ..##", 1, "RR"))
   expect screen_after("t").contains("Try right")
@@ -174,6 +204,25 @@ test "the help fits the screen, and the game waits behind it" {
 test "the help can be read to its end in a small window, and says how to go back" {
   expect screen_after("?", (59, 14)).contains("to go back")
   expect screen_after("?" + screen.arrow_key(:down).repeat(30), (59, 14)).contains("The bakery.")
+}
+
+type Columns = Int where 54 <= it <= 100
+type Rows = Int where 11 <= it <= 30
+
+// No town can be played in less than 54 by 11.
+test "all of the help can be read in any window that has room for a town" (
+  columns: Columns,
+  rows: Rows,
+) {
+  var player = Player(practice(), (columns, rows)), pages = player.play("?").text
+  for _ in 0..30 {
+    shown = player.play(screen.arrow_key(:down)).text
+    expect shown.contains("to go back")
+    pages.add("\n{shown}")
+  }
+
+  expect not pages.contains("…")
+  for word in screen_after("?", (120, 40)).words() { expect pages.contains(word) }
 }
 
 test "the help sets each picture beside its own words" {
