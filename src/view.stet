@@ -13,8 +13,8 @@ const sidebar_columns = 24
 const slide_pace = 35ms
 const walking_pace = 150ms
 
-// The title, a gap, two rows for the message, and the keys.
-const rows_around_board = 5
+// The title takes one row, and the keys take two, or else one and a gap.
+const title_and_key_rows = 3
 
 const bold = Style { bold: true }
 const dim = Style { dim: true }
@@ -56,11 +56,17 @@ fn handle_keys(edit app: App) {
   if ui.is_pressed(:char('p')) { app.previous_town() }
 }
 
+// Any remark fits in two rows, but a town's advice may take more in a narrow window.
+fn message_rows(app: App, columns: Size) -> Size {
+  max(2, tui.wrap([Run { text: app.page.advice }], columns).size)
+}
+
 fn screen(app: App, columns: Size, rows: Size) {
   (board_columns, board_rows) = board.size(app.game.puzzle.town)
   needed_columns = board_columns + sidebar_columns
-  needed_rows = board_rows + rows_around_board
-  if columns < needed_columns or rows < needed_rows {
+  fixed_rows = board_rows + title_and_key_rows
+  if columns < needed_columns or rows < fixed_rows + message_rows(app, columns) {
+    needed_rows = fixed_rows + message_rows(app, needed_columns)
     return ui.text(
       "This town needs a window of {needed_columns} by {needed_rows}. Enlarge it, or press q to quit."
     )
@@ -84,7 +90,7 @@ fn screen(app: App, columns: Size, rows: Size) {
   })
 
   ui.spacer()
-  ui.column(height: :fixed(2), () => message(app))
+  ui.column(height: :fixed(message_rows(app, columns)), () => message(app))
   key_line()
 }
 
