@@ -30,6 +30,12 @@ test "an arrow marks where each slide would end, and there's none for a way that
   expect seen.landings(:up).is_empty() and seen.landings(:left).is_empty()
 }
 
+test "shelter can be seen on a terminal with 16 colors" {
+  var player = Player(sampler_page())
+  roof = player.runs_on(:ansi16).first_where(run => run.text.contains("╥")) else panic("no shelter")
+  expect roof.style.color != roof.style.background
+}
+
 table symbol_for(ground: Ground) -> Char {
   :ice           => '.'
   :slope(:up)    => '^'

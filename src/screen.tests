@@ -1,5 +1,6 @@
 // A player who types keys and reads the screen. It knows the pictures only by their looks, and uses
 // nothing from art or board, so that a slip there can't be on both sides of a test.
+import colors { ColorSupport }
 import extra/term_ui as ui
 import extra/tui { Frame, Run }
 import ./app { App }
@@ -157,4 +158,11 @@ pub fn Player.play(edit self, keys: Str) -> Screen {
     frame = @render()
     @session.advance(@session.next_timeout() else return read_screen(frame))
   }
+}
+
+// The runs of text on the screen, in the colors that a terminal with this palette would give them.
+pub fn Player.runs_on(edit self, palette: ColorSupport) -> List<Run> {
+  var terminal = tui.Pane.new(80, 24, 0)
+  _ = terminal.push(@render().runs().map(runs => tui.format_runs(runs, palette)).join("\r\n").bytes)
+  terminal.frame(0).runs().flat_map(runs => copy runs)
 }
