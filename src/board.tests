@@ -1,4 +1,5 @@
 // These read the board and the words around it from the screen, and set them beside the rules.
+import colors { ColorSupport }
 import ./atlas { Page }
 import ./footpaths
 import ./game { Game }
@@ -117,6 +118,20 @@ test "the screen is true at each move of each town's solution, and of undoing it
   }
 
   while model.undo() { expect_screen_shows(player.play("u"), model) }
+}
+
+test "nothing is drawn in its background's color, however few colors the terminal has" {
+  set_time_limit(120s)
+  page = test_page(each(0..=16))
+  palette = each(ColorSupport.all)
+  var player = Player(page)
+  for keys in page.puzzle.solution.map(direction => "{screen.arrow_key(direction)}") + ["?"] {
+    // Once as she sets off, and again when everyone has stopped.
+    player.session.send_keys(keys)
+    for run in player.runs_on(palette) { expect screen.is_legible(run) }
+    _ = player.play("")
+    for run in player.runs_on(palette) { expect screen.is_legible(run) }
+  }
 }
 
 type Move = slide(Direction) | recorded | undo | restart

@@ -57,7 +57,7 @@ table landing_for(symbol: Char) -> Direction? {
 fn text_of(symbols: [Char]) -> Text { symbols.map(symbol => "{symbol}").join("") }
 fn squeezed(line: Str) -> Text { line.words().list().join(" ") }
 
-fn is_legible(run: Run) -> Bool {
+pub fn is_legible(run: Run) -> Bool {
   run.text.is_blank() or run.style.background is :usual or run.style.color != run.style.background
 }
 
