@@ -33,7 +33,7 @@ pub fn ground_sprite(ground: Ground, spot: Spot) -> Sprite {
   (rows, color): ([Str; 2], Color) = match ground {
     :ice => (["     ", "  .  "], snow)
     :slope(uphill) => (slope_rows(uphill), snow)
-    :shelter => (["╥─╥─╥", "║ ║ ║"], :numbered(138))
+    :shelter => (["╥─╥─╥", "║ ║ ║"], :numbered(187))
     :bakery => (["BREAD", "▞▚▞▚▞"], gold)
     :house => ([" ▄█▄ ", "▐▄▄▄▌"], snow)
     :obstacle => ([" ▟█▙ ", "▝▀█▀▘"], :numbered(65))
