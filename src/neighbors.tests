@@ -25,3 +25,30 @@ test "a neighbor who has arrived stays in the bakery when grit opens a shorter w
   ada.reroute(attempt)
   expect ada.spot() == at(0, 0) and not ada.is_walking()
 }
+
+// This is town 94, with the last three moves made before Dev can take a step.
+test "a neighbor who has turned back goes on from the first square of the new route" {
+  map = "H...H...... .....=..... ====^====^^ ..#=.=.#=.. ...#....==. "
+    + "...#B...#== ....#...... #...#..H..H .........#."
+  var attempt = Game.new(puzzle_of(map, 8, "ULRDRDRLUULU"))
+  for direction in [Direction.right, :down, :right, :up, :left, :up] {
+    expect attempt.step(direction)
+  }
+
+  var dev = Neighbor { ..settled(attempt)[3], trail: [at(10, 7)] }
+  for _ in 0..5 { dev.walk() }
+  expect dev.spot() == at(8, 4)
+
+  for direction in [Direction.up, :down, :right] {
+    expect attempt.step(direction)
+    dev.reroute(attempt)
+  }
+
+  var walked = List<Spot>()
+  for _ in 0..3 {
+    dev.walk()
+    walked.push(dev.spot())
+  }
+
+  expect walked == [at(9, 4), at(9, 3), at(8, 3)]
+}
