@@ -116,6 +116,12 @@ pub fn Neighbor.walk(edit self) {
     }
   }
 
+  // Nobody who's on their route steps off it, goes back along it, or stops short of its end.
+  claim @route == old @route
+  claim if @route.find((old self).spot()) is some(index) {
+    @spot() == @route[min(index + 1, @route.size - 1)]
+  }
+
   if @route.first_items(@trail.size) != @trail {
     _ = @trail.pop()
   } else if @trail.size < @route.size {
