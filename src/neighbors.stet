@@ -25,8 +25,8 @@ pub table Status | words: Str {
   arrived        | "at the bakery"
 }
 
-// `trail` is the squares that they've walked, and `route` those that they mean to. Both begin with
-// the house.
+// `trail` is a way back from where they stand, and `route` is the way that they mean to go. Both
+// begin with the house.
 pub type Neighbor {
   pub readonly person: Person,
   pub readonly house: Spot,
@@ -73,7 +73,7 @@ pub fn settled(game: Game) -> List<Neighbor> {
 
 pub fn Neighbor.spot(self) -> Spot { @trail[@trail.size - 1] }
 
-pub fn Neighbor.is_walking(self) -> Bool { @trail != @route }
+pub fn Neighbor.is_walking(self) -> Bool { @spot() != @route[@route.size - 1] }
 
 pub fn Neighbor.status(self, town: Town, position: Position) -> Status {
   claim (result is :walking) == @is_walking()
@@ -102,12 +102,9 @@ pub fn Neighbor.reroute(edit self, game: Game) {
   }
 
   @route = footpaths.route(game.puzzle.town, game.position, @house)
-
-  // Nobody goes back just to come to the same square by a shorter way.
-  if @route.find(@spot()) is some(index) { @trail = copy @route[..index + 1] }
 }
 
-// Takes one step along the route, or one step back if new grit has opened a better way.
+// Takes one step along the route, or one step back toward it if new grit has moved it.
 pub fn Neighbor.walk(edit self) {
   claim @house == old @house
   claim every town: Town {
@@ -122,9 +119,9 @@ pub fn Neighbor.walk(edit self) {
     @spot() == @route[min(index + 1, @route.size - 1)]
   }
 
-  if @route.first_items(@trail.size) != @trail {
+  if @route.find(@spot()) is some(index) {
+    @trail = copy @route.first_items(index + 2)
+  } else {
     _ = @trail.pop()
-  } else if @trail.size < @route.size {
-    @trail.push(@route[@trail.size])
   }
 }
