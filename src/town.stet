@@ -51,6 +51,7 @@ fn find_all(rows: [List<Ground>], wanted: Ground) -> List<Spot> {
   var found = List<Spot>()
   for y, row in rows {
     for x, ground in row {
+      // It has found just the wanted squares that come before this one, in reading order.
       invariant every spot: Spot {
         found.has(spot)
           == (has_ground(rows, spot, wanted) and (spot.y < y or (spot.y == y and spot.x < x)))
