@@ -1,17 +1,7 @@
 # Notes
 
 ## Open questions about the spec
-- **How long is a "long slide"?** The spec gives no number. Here each square of slope takes two
-  squares of run-up, and when the run-up is spent she stops where she is, and doesn't slide back.
-- **What counts as a visit?** Here it's stopping on a square that shares a side with the house.
-  Starting there doesn't count, so in town 70 she begins beside Boris and still has to come back.
-- **Does an empty sack end the game?** "While any remain" is read as no: she slides on, and her
-  stops leave nothing.
-- **How far back should a tip send me?** Here it's to the recorded solution. In town 4, after the
-  keys `wawssdw`, it says to undo all 7 moves, though the town can be won after undoing 1. It could
-  look for the fewest undos, which takes a search for each.
-- **Should undo take back a restart or a change of town?** Here it doesn't, so one stray `r`, which
-  is next to `t`, loses the attempt. It could be undone, or ask first.
+None.
 
 ## Rules that must always hold
 1. I slide in a straight line until something stops me, and never through a wall or over grit.
@@ -21,10 +11,15 @@
 4. A neighbor comes out only after my visit, and walks only on unbroken grit and shelter.
 5. I win exactly when I've visited every neighbor and each of them can reach the bakery.
 6. Every town that I'm given can be won, by the solution that's recorded with it.
-7. Undo puts everything back as it was: me, the ice, the grit, my sack and my visits.
+7. Undo puts everything back as it was, after a restart just as after a move: me, the ice, the
+   grit, my sack and my visits.
 
 ## Other rules that a player would notice
 - She starts in the bakery, which counts as shelter. She needn't go back there to win.
+- Each square of slope takes two squares of run-up. When the run-up is spent she stops where she is,
+  and doesn't slide back.
+- A visit is a stop on a square that shares a side with the house. Starting there isn't one.
+- She slides on with an empty sack, and her stops then leave nothing.
 - The edge of town stops her as a wall does. A step that can't move her isn't a move, and costs nothing.
 - Going down or across a slope counts as run-up. A gritted slope needs no run-up to step onto.
 - Neighbors leave by any side of their house, and never cut a corner or pass through another house.
@@ -42,5 +37,9 @@
 - A window that's too small for a town and its words says what size to make it, and the keys still
   work behind that. The help scrolls if it doesn't fit.
 - Keys are handled in order, so holding `n` or `t` can keep even `q` waiting for several seconds.
-- Restarting or changing towns forgets the moves. Nothing is saved, every town is open from the
-  start, and quitting past the first town prints how to come back.
+- A restart is one step for undo, which brings back the attempt with its moves, and its win if it
+  had one. Moves made since are undone first, and several restarts are taken back latest first. A
+  restart with no moves made is no step.
+- The count of moves, the praise for making par and the tips go by the present attempt alone.
+- Undo never takes back a change of town, which forgets the moves and the restarts. Nothing is
+  saved, every town is open from the start, and quitting past the first town prints how to come back.
