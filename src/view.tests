@@ -150,6 +150,18 @@ test "t gives a hint, or says how far to undo" {
   expect message_after(page, "ddt") == message_after(page, "dd")
 }
 
+test "a tip asks to undo only as far as the mistake" {
+  (number, keys, undos, words, then) = each(
+    (4, "wawssdw", 1, "1 move", "Try right →"),
+    (4, "wawssdwdada", 5, "5 moves", "Try right →"),
+    (16, "asadwsaadsas", 5, "5 moves", "Try down ↓"),
+  )
+  var player = Player(atlas.page(number))
+  expect player.play("{keys}t").message
+    == "There's no way to win from here. Undo {words} to get back on track."
+  expect player.play("u".repeat(undos) + "t").message == then
+}
+
 test "a slide is shown square by square, and the grit falls at its end" {
   var player = Player(practice())
   player.session.send_keys("w")
