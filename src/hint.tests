@@ -1,4 +1,8 @@
+import ./atlas
+import ./footpaths
 import ./helpers { puzzle_of }
+import ./position { Position }
+import ./town { Town }
 
 fn game_after(moves: Str) -> Game {
   var attempt = Game.new(puzzle_of("B=.H ..##", 1, "RR"))
@@ -54,4 +58,64 @@ test "doing as the tips say always leads to a win" (moves: List<Direction>, is_h
 
 fn is_on_track(attempt: Game) -> Bool {
   attempt.puzzle.replay().first_items(attempt.past.size + 1) == attempt.past + [attempt.position]
+}
+
+// Tries every position that can be reached, with no limit and none of the solver's shortcuts.
+fn can_be_won(streets: Town, from: Position) -> Bool {
+  var waiting: List<Position> = [from], seen = Set.of([from])
+  while waiting.pop() is some(current) {
+    if footpaths.is_won(streets, current) { return true }
+    for direction in Direction.all {
+      next = current.after(streets, direction) else continue
+      if seen.add(next) { waiting.push(next) }
+    }
+  }
+
+  false
+}
+
+type SmallTown = Int where 1 <= it <= 8
+
+// She makes some of the recorded moves, and then her own.
+fn wandered(number: SmallTown, recorded: u8, moves: [Direction]) -> Game {
+  var attempt = Game.new(atlas.page(number).puzzle)
+  solution = copy attempt.puzzle.solution
+  for direction in solution.first_items(recorded % 4) + moves.first_items(30) {
+    if attempt.step(direction) and attempt.is_won() { expect attempt.undo() }
+  }
+
+  attempt
+}
+
+test "the town can be won after a tip's undos, and not after fewer" (
+  number: SmallTown,
+  recorded: u8,
+  moves: List<Direction>,
+) {
+  var attempt = wandered(number, recorded, moves)
+  match for_game(attempt) {
+    :go(direction) => expect attempt.step(direction)
+    :dead_end(undos) => for _ in 0..undos {
+      expect not can_be_won(attempt.puzzle.town, attempt.position) and attempt.undo()
+    }
+    :unsure(_) => panic("no search is too large in these towns")
+  }
+
+  expect can_be_won(attempt.puzzle.town, attempt.position)
+}
+
+test "whatever the limit on a search, the undos end at the latest tip that names a direction" (
+  number: SmallTown,
+  recorded: u8,
+  moves: List<Direction>,
+  max_searched: u8,
+) {
+  var attempt = wandered(number, recorded, moves)
+  if for_game(attempt, max_searched) is :dead_end(undos) | :unsure(undos) {
+    for _ in 0..undos {
+      expect for_game(attempt, max_searched) is not :go(_) and attempt.undo()
+    }
+  }
+
+  expect for_game(attempt, max_searched) is :go(_)
 }
