@@ -13,6 +13,8 @@ None.
 6. Every town that I'm given can be won, by the solution that's recorded with it.
 7. Undo puts everything back as it was, after a restart just as after a move: me, the ice, the
    grit, my sack and my visits.
+8. After I make the undos that a tip advises, the town can be won. Unless a search was too large, it
+   couldn't be won with fewer.
 
 ## Other rules that a player would notice
 - She starts in the bakery, which counts as shelter. She needn't go back there to win.
@@ -33,7 +35,9 @@ None.
 - Par is the length of the recorded solution, and the sack holds just the scoops that it spills.
 - A built town's recorded solution has a climb, and a slide that old grit stops.
 - A tip says that there's no way to win only after a complete search. If the search is too large, it
-  says that it's hard to tell. Either way it counts the undos back to the recorded solution.
+  says that it's hard to tell. Either way it counts the undos back to the latest position that it
+  knows can be won, by any way, and goes past any that's too large to search.
+- A tip comes within about two seconds, however many moves have been made.
 - A window that's too small for a town and its words says what size to make it, and the keys still
   work behind that. The help scrolls if it doesn't fit.
 - Keys are handled in order, so holding `n` or `t` can keep even `q` waiting for several seconds.

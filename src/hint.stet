@@ -1,33 +1,58 @@
 // What to tell a player who asks for help.
 import ./game { Game }
 import ./grid { Direction }
-import ./solver
+import ./position { Position }
+import ./solver { Solver }
 
-// This keeps a hint under a second or so.
+// How many positions one search may see, and how many different ones a hint may have seen when it
+// begins another. These keep a hint within about two seconds, and README.md gives them.
 const max_positions = 300_000
+const max_positions_in_all = 1_200_000
 
 pub type Hint =
   | go(Direction)
-  // The town can't be won from here, and this many undos lead back to the recorded solution.
+  // The town can't be won from here, and this many undos lead back to the latest position from
+  // which it's known that it can.
   | dead_end(undos: Size)
   // The same, when the search couldn't tell whether there's a way on.
   | unsure(undos: Size)
 
-pub fn for_game(game: Game, max_searched: Size = max_positions) -> Hint {
+pub fn for_game(
+  game: Game,
+  max_searched: Size = max_positions,
+  max_in_all: Size = max_positions_in_all,
+) -> Hint {
   require not game.is_won()
 
+  // The undos are of this attempt's moves.
+  claim if result is :dead_end(undos) | :unsure(undos) { 1 <= undos <= game.past.size }
+
   followed = moves_followed(game)
-  undos = game.past.size - followed
-  if undos == 0 { return :go(game.puzzle.solution[followed]) }
-  match solver.solve(game.puzzle.town, game.position, max_searched) {
-    :solved(moves) => :go(moves[0])
-    :impossible => :dead_end(undos)
-    :gave_up => :unsure(undos)
+  if followed == game.past.size { return :go(game.puzzle.solution[followed]) }
+  var searches = Solver.new(game.puzzle.town)
+  answer = searches.solve(game.position, max_searched)
+  if answer is :solved(moves) { return :go(moves[0]) }
+
+  // A position that's too large to search may come between two that are solved, so this can't
+  // bisect. It needn't search the recorded solution, which is known to win.
+  var tried: Set<Position> = Set.of([game.position]), kept = followed
+  for index in reverse followed + 1..game.past.size {
+    if searches.size() > max_in_all { break }
+    earlier = game.past[index]
+    if tried.add(earlier) and searches.solve(earlier, max_searched) is :solved(_) {
+      kept = index
+      break
+    }
   }
+
+  undos = game.past.size - kept
+  if answer is :impossible { :dead_end(undos) } else { :unsure(undos) }
 }
 
 // How many of the player's first moves are those of the recorded solution.
 fn moves_followed(game: Game) -> Size {
+  claim result <= game.past.size
+
   positions = game.past + [game.position]
   for index, direction in game.puzzle.solution {
     if index == game.past.size

@@ -45,19 +45,11 @@ test "doing as the tips say always leads to a win" (moves: List<Direction>, is_h
     if attempt.is_won() { break }
     match for_game(attempt, max_searched: if is_hurried { 20 } else { max_positions }) {
       :go(direction) => expect attempt.step(direction)
-      :dead_end(undos) | :unsure(undos) => {
-        // The last of the undos, and no earlier one, puts her back on the recorded solution.
-        for _ in 0..undos { expect not is_on_track(attempt) and attempt.undo() }
-        expect is_on_track(attempt)
-      }
+      :dead_end(undos) | :unsure(undos) => for _ in 0..undos { expect attempt.undo() }
     }
   }
 
   expect attempt.is_won()
-}
-
-fn is_on_track(attempt: Game) -> Bool {
-  attempt.puzzle.replay().first_items(attempt.past.size + 1) == attempt.past + [attempt.position]
 }
 
 // Tries every position that can be reached, with no limit and none of the solver's shortcuts.
@@ -118,4 +110,20 @@ test "whatever the limit on a search, the undos end at the latest tip that names
   }
 
   expect for_game(attempt, max_searched) is :go(_)
+}
+
+fn is_on_track(attempt: Game) -> Bool {
+  attempt.puzzle.replay().first_items(attempt.past.size + 1) == attempt.past + [attempt.position]
+}
+
+test "a tip that has searched all that it may goes back to the recorded solution" (
+  number: SmallTown,
+  recorded: u8,
+  moves: List<Direction>,
+) {
+  var attempt = wandered(number, recorded, moves)
+  if for_game(attempt, max_in_all: 0) is :dead_end(undos) {
+    for _ in 0..undos { expect not is_on_track(attempt) and attempt.undo() }
+    expect is_on_track(attempt)
+  }
 }

@@ -1,4 +1,5 @@
 import random
+import ./atlas
 import ./helpers { town_of }
 import ./puzzle { Puzzle }
 
@@ -40,6 +41,16 @@ test "its answers agree with trying every sequence of moves" (seed: Int) {
       expect not can_win_within(streets, start, moves.size - 1)
     }
     other => expect other == :impossible and not can_win_within(streets, start, 7)
+  }
+}
+
+test "earlier searches never change an answer" (searches: List<(Direction, u8)>) {
+  hillside = atlas.page(6).puzzle
+  var solver = Solver.new(hillside.town), current = hillside.start()
+  for (direction, max_positions) in searches {
+    current = current.after(hillside.town, direction) else hillside.start()
+    limit = 10 * Int(max_positions)
+    expect solver.solve(current, limit) == solve(hillside.town, current, limit)
   }
 }
 

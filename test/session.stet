@@ -1,0 +1,48 @@
+// Runs the built program, PROGRAM, on a terminal of its own, for the scripts.
+import exec
+import settings
+import tasks
+import extra/tui
+
+// `screen` is a terminal emulator, which the program's output is played on.
+pub type Session { child: exec.Child, screen: tui.Pane }
+
+// Returns once the town is drawn.
+pub fn Session.new(town: Int? = none) -> Session {
+  program = settings.program("PROGRAM") else panic("PROGRAM isn't set")
+  options = exec.Start {
+    input: :terminal,
+    output: :terminal,
+    rows: 24,
+    columns: 80,
+    input_permit: exec.any_input(),
+  }
+
+  command: exec.Command = if town is some(number) { "{program} {number}" } else { "{program}" }
+  :started(child) = exec.start(command, options) else panic("it didn't start")
+  var session = Session { child, screen: tui.Pane.new(80, 24, 0) }
+  session.wait_for("BREAD")
+  session
+}
+
+pub fn Session.send(self, keys: Str) {
+  terminal = Exec.stream(@child, :input) else panic("it has no terminal")
+  terminal.add(keys.bytes)
+}
+
+pub fn Session.wait_for(edit self, text: Str) {
+  terminal = Exec.stream(@child, :input) else panic("it has no terminal")
+  while not @screen.frame(0).text().contains(text) {
+    output = tasks.limit_waits(10s, () => terminal.next()) catch _ { none }
+    _ = @screen.push(output else panic("it didn't show {text}, but {@screen.frame(0).text()}"))
+  }
+}
+
+pub fn Session.quit(self) {
+  @send("q")
+
+  // Read to the end, since it can't end while the terminal's buffer is full.
+  terminal = Exec.stream(@child, :input) else panic("it has no terminal")
+  while tasks.limit_waits(10s, () => terminal.next()) is not none {}
+  if not exec.wait_for_end(@child) is :exited(0) { panic("it didn't end cleanly") }
+}

@@ -1,0 +1,40 @@
+// Times the built program's tips, which tests can't do, since their time is simulated.
+import ./session { Session }
+
+// These walks stop on every square that they can between spills, so that dozens of their positions
+// are too large to search. They're among the slowest that were found in the first 600 towns. The
+// second has more than a tip may search in all.
+const walk_in_346 = "dwwssssawaaddswdwsadaaddwwwdassssawaadddwadssadwwwwdwsassssawaadddwadwwdwawa"
+  + "dsswwadsdsassssawaadddwadwwwwwaaddsssssssawaadddwadwwdwasswwwadsssssssawdwww"
+  + "wwwaaddssssssaaawsddsdwwwwwwwaaddsdsassadwwwwwadsssssaadasswwddwwwwwaaddsdsa"
+  + "ssssawaadddwwwwwdsassssdawwwwwwwaaddsdsassaasswddswwssdwwwwwwwaaddsdsassaass"
+  + "wddsddawwwwdwsasaswdwdwsasswadssaaawsdddwwwwwwssssssswwaasddsddawaadaawddssa"
+  + "wwdwdwawdsawwwasasawdasdwdsddsassssawwasawdwadwdsassdssawasdwaaswassd"
+
+const walk_in_466 = "dwaasadwddsddwaddsswwasaawsddwdasaawaasadwddsddswwaddsswwasaawaasadwddsadwaa"
+  + "sadaswdwddsadddwaddsswwasswaawaasasdawdwddsdawsadddwwssswaawaasasdawdwddsadd"
+  + "dwaddsswwasawsawaasasdawdwdddwdwssswwdsswaasawsdwdwdwssswawsdwdsswaaaaasasda"
+  + "wdwddsadwaasasdawdwdddsdwsdwwsasdwsswwasswaawdaaaaswddddwwssasawaasasdawdwdd"
+  + "sadddwsdwwsdsswwasswwaswwsdsswaawaaasadswwasswddwaddsdwdwswwassdwwdsawdawdaa"
+  + "ssdwsdawawaawdssasd"
+
+// It's about two seconds, with room for a slow or busy machine. Searching each position afresh
+// takes more than ten.
+const max_tip_time = 6s
+
+fn check_long_game(town: Int, walk: Str, advice: Str) {
+  var game = Session(town)
+  game.send(walk)
+  game.wait_for("Moves: {walk.size} ")
+  start = Clock.monotonic()
+  game.send("t")
+  game.wait_for(advice)
+  time = Clock.monotonic() - start
+  if time > max_tip_time { panic("a tip took {time} in town {town}") }
+  game.quit()
+}
+
+fn main() {
+  check_long_game(346, walk_in_346, "no way to win from here. Undo 422 moves")
+  check_long_game(466, walk_in_466, "no way to win from here. Undo 399 moves")
+}
