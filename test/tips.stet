@@ -34,7 +34,18 @@ fn check_long_game(town: Int, walk: Str, advice: Str) {
   game.quit()
 }
 
+fn check_held_key() {
+  var game = Session(253)
+  start = Clock.monotonic()
+  game.send("d" + "t".repeat(60))
+  game.wait_for("Undo 1 move")
+  game.quit()
+  time = Clock.monotonic() - start
+  if time > 2s { panic("it took {time} to quit after t was held") }
+}
+
 fn main() {
+  check_held_key()
   check_long_game(346, walk_in_346, "no way to win from here. Undo 422 moves")
   check_long_game(466, walk_in_466, "no way to win from here. Undo 399 moves")
 }
