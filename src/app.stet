@@ -141,6 +141,17 @@ pub fn App.give_hint(edit self) {
   @notice = words_for(hint.for_game(@game))
 }
 
+// Asking again for a tip takes no search, even after the animation or a step that can't move her.
+pub fn asking_again_is_free(take app: App, direction: Direction) {
+  claim hint.for_game.calls.size <= 1
+
+  app.give_hint()
+  app.glide_on()
+  app.walk_neighbors()
+  if app.game.position.after(app.game.puzzle.town, direction) is none { app.step(direction) }
+  app.give_hint()
+}
+
 fn words_for(tip: hint.Hint) -> Text {
   match tip {
     :go(direction) => "Try {direction.name} {direction.arrow}"
