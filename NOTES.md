@@ -37,10 +37,11 @@ None.
 - A tip says that there's no way to win only after a complete search. If the search is too large, it
   says that it's hard to tell. Either way it counts the undos back to the latest position that it
   knows can be won, by any way, and goes past any that's too large to search.
-- A tip comes within about two seconds, however many moves have been made.
+- A tip comes within about two seconds, however many moves have been made. Asking for it again takes
+  no wait.
 - A window that's too small for a town and its words says what size to make it, and the keys still
   work behind that. The help scrolls if it doesn't fit.
-- Keys are handled in order, so holding `n` or `t` can keep even `q` waiting for several seconds.
+- Keys are handled in order, so holding `n` can keep even `q` waiting for several seconds.
 - A restart is one step for undo, which brings back the attempt with its moves, and its win if it
   had one. Moves made since are undone first, and several restarts are taken back latest first. A
   restart with no moves made is no step.

@@ -2,7 +2,7 @@
 import ./atlas { Page, TownNumber }
 import ./game { Game }
 import ./grid { Direction, Spot }
-import ./hint
+import ./hint { Hint }
 import ./neighbors { Neighbor }
 import ./position { Position }
 
@@ -15,10 +15,15 @@ pub type App {
   pub readonly glide: List<Spot> = [],
   // A remark on the last key, or nothing.
   pub readonly notice: Text = "",
+  // The tip for the game as it stands, once it has been asked for, since finding one can be slow.
+  tip: Hint? = none,
   pub is_help_open: Bool = false,
 }
   claim @game.puzzle == @page.puzzle
   claim @glide.is_empty() or not @game.past.is_empty()
+
+  // A tip that's given again is never out of date.
+  claim if @tip is some(known) { not @game.is_won() and known == hint.for_game(@game) }
 
   // Each house has its neighbor, whose walk is safe on the grit that's shown, at every moment of
   // the animation.
@@ -83,6 +88,7 @@ pub fn App.step(edit self, direction: Direction) {
   slide = before.slide(@game.puzzle.town, direction)
   if @game.step(direction) {
     @glide = before.squares_entered(@game.puzzle.town, direction)
+    @tip = none
   }
 
   @notice = if slide.stopper is :steepness {
@@ -124,6 +130,7 @@ pub fn App.undo(edit self) {
   claim @page == old @page and not @is_gliding()
 
   @notice = if @game.undo() { "" } else { "There's nothing to undo." }
+  @tip = none
   @glide.clear()
   @neighbors = neighbors.settled(@game)
 }
@@ -138,7 +145,9 @@ pub fn App.give_hint(edit self) {
   claim @game == old @game
 
   if @game.is_won() { return }
-  @notice = words_for(hint.for_game(@game))
+  tip = @tip else hint.for_game(@game)
+  @tip = tip
+  @notice = words_for(tip)
 }
 
 // Asking again for a tip takes no search, even after the animation or a step that can't move her.
@@ -152,7 +161,7 @@ pub fn asking_again_is_free(take app: App, direction: Direction) {
   app.give_hint()
 }
 
-fn words_for(tip: hint.Hint) -> Text {
+fn words_for(tip: Hint) -> Text {
   match tip {
     :go(direction) => "Try {direction.name} {direction.arrow}"
     :dead_end(undos) => "There's no way to win from here. Undo {undos.with_noun("move", "moves")} to get back on track."

@@ -162,6 +162,12 @@ test "a tip asks to undo only as far as the mistake" {
   expect player.play("u".repeat(undos) + "t").message == then
 }
 
+test "a tip that's asked for again is the same, until a move, an undo or a restart" {
+  page = screen.practice_page(puzzle_of("B=.H ..##", 1, "RR"))
+  keys = each("", "s", "d", "u", "r")
+  expect message_after(page, "st{keys}t") == message_after(page, "s{keys}t")
+}
+
 test "a slide is shown square by square, and the grit falls at its end" {
   var player = Player(practice())
   player.session.send_keys("w")
