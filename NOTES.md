@@ -45,6 +45,7 @@ None.
 - A restart is one step for undo, which brings back the attempt with its moves, and its win if it
   had one. Moves made since are undone first, and several restarts are taken back latest first. A
   restart with no moves made is no step.
+- An undo shows everyone at rest, so a slide or a walk that a restart cut short is shown as finished.
 - The count of moves, the praise for making par and the tips go by the present attempt alone.
 - Undo never takes back a change of town, which forgets the moves and the restarts. Nothing is
   saved, every town is open from the start, and quitting past the first town prints how to come back.

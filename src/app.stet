@@ -9,6 +9,9 @@ import ./position { Position }
 pub type App {
   pub readonly page: Page,
   pub readonly game: Game,
+  // The attempts at this town that were restarted, earliest first. They're frozen, since the whole
+  // state is copied for each key and each frame.
+  pub readonly abandoned: List<Frozen<Game>> = [],
   pub readonly neighbors: List<Neighbor>,
   // A move is made at once, and shown afterward. These are the squares that she's yet to be shown
   // sliding over, beginning with the one that she's shown on.
@@ -20,6 +23,9 @@ pub type App {
   pub is_help_open: Bool = false,
 }
   claim @game.puzzle == @page.puzzle
+  claim every attempt in @abandoned {
+    attempt.puzzle == @page.puzzle and not attempt.past.is_empty()
+  }
   claim @glide.is_empty() or not @game.past.is_empty()
 
   // A tip that's given again is never out of date.
@@ -49,6 +55,7 @@ pub proof fn nobody_is_shown_on_ice(app: App) {
 
 pub fn App.new(take page: Page) -> App {
   claim result.page == page and result.game.past.is_empty() and not result.is_gliding()
+  claim result.abandoned.is_empty()
 
   fresh = Game.new(page.puzzle)
   App { page, neighbors: neighbors.settled(fresh), game: fresh }
@@ -80,7 +87,7 @@ pub fn App.step(edit self, direction: Direction) {
     @game == old @game
   }
 
-  claim @page == old @page
+  claim @page == old @page and @abandoned == old @abandoned
 
   if @game.is_won() { return }
   @end_glide()
@@ -102,7 +109,7 @@ pub fn App.step(edit self, direction: Direction) {
 
 // Shows her one square further along her slide.
 pub fn App.glide_on(edit self) {
-  claim @game == old @game
+  claim @game == old @game and @abandoned == old @abandoned
 
   if @glide.size > 1 { _ = @glide.remove(0) } else { @end_glide() }
 }
@@ -115,21 +122,31 @@ fn App.end_glide(edit self) {
 }
 
 pub fn App.walk_neighbors(edit self) {
-  claim @game == old @game
+  claim @game == old @game and @abandoned == old @abandoned
 
   for edit neighbor in @neighbors { neighbor.walk() }
 }
 
+// Takes back the last move, or else the restart that began this attempt.
 pub fn App.undo(edit self) {
-  claim if (old @game).past.is_empty() {
-    @game == old @game
+  claim if not (old @game).past.is_empty() {
+    @game.past + [@game.position] == (old @game).past and @abandoned == old @abandoned
+  } else if not (old @abandoned).is_empty() {
+    @abandoned + [Frozen.of(@game)] == old @abandoned
   } else {
-    @game.past + [@game.position] == (old @game).past
+    @game == old @game and @abandoned.is_empty()
   }
 
   claim @page == old @page and not @is_gliding()
 
-  @notice = if @game.undo() { "" } else { "There's nothing to undo." }
+  @notice = ""
+  if not @game.undo() {
+    match @abandoned.pop() {
+      some(attempt) => @game = attempt.value
+      none => @notice = "There's nothing to undo."
+    }
+  }
+
   @tip = none
   @glide.clear()
   @neighbors = neighbors.settled(@game)
@@ -138,11 +155,32 @@ pub fn App.undo(edit self) {
 pub fn App.restart(edit self) {
   claim @page == old @page and @game.past.is_empty() and not @is_gliding()
 
-  self = App.new(@page)
+  // No attempt is lost, and a restart with no moves made is no step for undo.
+  claim if (old @game).past.is_empty() {
+    @game == old @game and @abandoned == old @abandoned
+  } else {
+    @abandoned == old @abandoned + [Frozen.of(old @game)]
+  }
+
+  var abandoned = copy @abandoned
+  if not @game.past.is_empty() { abandoned.push(Frozen.of(@game)) }
+  self = App { ..App.new(@page), abandoned }
+}
+
+// Undo after a restart restores the whole game with its moves, even if r was pressed twice.
+pub fn undo_restores_attempt(app: App, is_pressed_twice: Bool) -> Bool {
+  require not app.game.past.is_empty()
+  claim result
+
+  var changed = copy app
+  changed.restart()
+  if is_pressed_twice { changed.restart() }
+  changed.undo()
+  changed.game == app.game and changed.abandoned == app.abandoned
 }
 
 pub fn App.give_hint(edit self) {
-  claim @game == old @game
+  claim @game == old @game and @abandoned == old @abandoned
 
   if @game.is_won() { return }
   tip = @tip else hint.for_game(@game)

@@ -153,14 +153,19 @@ test "the screen is true after any moves, in any town" (number: TestTown, moves:
   set_time_limit(120s)
   page = test_page(number)
   var player = Player(page), model = Game.new(page.puzzle)
+
+  // The game as it was before each step that undo can take back.
+  var history = List<Game>()
   for move in moves.first_items(30) {
     seen = player.play(keys_of(move, model))
+    before = copy model
     if direction_of(move, model) is some(direction) and not model.is_won() {
       _ = model.step(direction)
     }
 
-    if move is :undo { _ = model.undo() }
     if move is :restart { model = Game.new(page.puzzle) }
+    if model != before { history.push(before) }
+    if move is :undo and history.pop() is some(earlier) { model = earlier }
     expect_screen_shows(seen, model)
   }
 }

@@ -94,6 +94,45 @@ test "undo and restart put the screen back" {
   expect screen_after("u").contains("nothing to undo")
 }
 
+test "undo takes back a restart, and then that attempt's moves" {
+  var player = Player(atlas.page(4))
+  attempt = player.play("wawssdw")
+  restored = player.play(each("ru", "rrauu"))
+  expect restored == attempt
+  expect restored.sidebar.has("Moves: 7 (par 9)") and restored.sidebar.has("Scoops: 1")
+  expect restored.map().count("*") == 3 and restored.caretakers() == [at(1, 0)]
+  expect restored.sidebar.has("Ada needs a path")
+
+  earlier = player.play("u")
+  expect earlier.sidebar.has("Moves: 6 (par 9)") and earlier.sidebar.has("Scoops: 2")
+  var fresh = Player(atlas.page(4))
+  expect player.play("uuuuuu") == fresh.look()
+  expect player.play("u").message == "There's nothing to undo."
+}
+
+test "several restarts are taken back in turn, latest first" {
+  var player = Player(atlas.page(4))
+  sidebar = player.play("warar").sidebar
+  expect sidebar.has("Moves: 0 (par 9)") and sidebar.has("Scoops: 4")
+  for moves in [1, 0, 2, 1, 0] {
+    expect player.play("u").sidebar.has("Moves: {moves} (par 9)")
+  }
+}
+
+test "undo brings back a win that was restarted, but not the last town" {
+  var player = Player(atlas.page(1))
+  won = player.play(each("dsru", "sdrdsru"))
+  expect won.sidebar.has("Moves: 2 (par 2)") and won.message.contains("not a step wasted")
+  expect player.play("\r").text.contains("Town 2")
+  expect player.play("u").message == "There's nothing to undo."
+}
+
+test "a tip goes by the present attempt alone" {
+  expect message_after(atlas.page(4), each("wawssdwdadatrwawssdwt", "wawssdwrtut"))
+    == message_after(atlas.page(4), "wawssdwt")
+  expect message_after(atlas.page(4), "wawssdwtrt") == "Try left ←"
+}
+
 test "a window that's too small says so" {
   expect screen_after("", (40, 8)).contains("needs a window")
 }
@@ -184,10 +223,11 @@ test "n and p change the town, and so does Enter after a win" {
   expect screen_after(each("p", "\r")) == screen_after("")
 }
 
-test "changing towns forgets the moves" {
+test "changing towns forgets the moves and the restarts" {
   var player = Player(atlas.page(2))
   fresh = player.look()
-  expect player.play("w") != fresh and player.play(each("np", "pn")) == fresh
+  expect player.play(each("w", "wrw")) != fresh and player.play(each("np", "pn")) == fresh
+  expect player.play("u").message == "There's nothing to undo."
 }
 
 test "following the tips wins a town at par, in a terminal of 80 by 24" {
@@ -217,6 +257,11 @@ test "a full bakery still shows its sign" {
 test "the help fits the screen, and the game waits behind it" {
   expect screen_after("?").contains("Bare ice") and screen_after("?").contains("to go back")
   expect screen_after("?d" + each("?", "\x1b")) == screen_after("")
+}
+
+test "the help says that a restart can be undone" {
+  var player = Player(practice())
+  expect player.play("?").words().contains("a restart can be undone")
 }
 
 test "the help can be read to its end in a small window, and says how to go back" {
