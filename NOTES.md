@@ -15,6 +15,15 @@ None.
    grit, my sack and my visits.
 8. After I make the undos that a tip advises, the town can be won. Unless a search was too large, it
    couldn't be won with fewer.
+9. A town that I come back to is just as I left it, and undo goes on there as if I'd never left.
+10. A best is the length of a real win in that town. Nothing that I do in the game makes a best worse
+    or takes away a star.
+11. Whatever the saved data holds, I'm shown only positions that legal moves reach from the town's
+    start.
+12. What I did a second ago survives a killed game, a kill during a save damages nothing, and saved
+    progress that can't be read is put aside, never destroyed.
+13. With two games open, neither loses the other's bests, stars, or attempts in other towns. If both
+    play one town, the attempt that changed last is kept.
 
 ## Other rules that a player would notice
 - She starts in the bakery, which counts as shelter. She needn't go back there to win.
@@ -47,5 +56,24 @@ None.
   restart with no moves made is no step.
 - An undo shows everyone at rest, so a slide or a walk that a restart cut short is shown as finished.
 - The count of moves, the praise for making par and the tips go by the present attempt alone.
-- Undo never takes back a change of town, which forgets the moves and the restarts. Nothing is
-  saved, every town is open from the start, and quitting past the first town prints how to come back.
+- Each town keeps its attempt, with its moves, restarts, win and tip, and I come back to everyone at
+  rest. Undo never takes back a change of town.
+- Every town is open from the start, and quitting past the first town prints how to come back.
+- A best counts from the winning key. A win in par earns a star, unless a tip was given in that
+  attempt. `t` after a win gives no tip.
+- A tip belongs to its attempt. Only `r` wipes it out, even with no moves made, and undoing a restart
+  brings back the old attempt with its own tip, or with none if it had none.
+- A town in which I've only asked for a tip is "new" in the list, and isn't listed if it's past the
+  tour. The tip is still remembered.
+- The list shows things as they were when it was opened. The help can't be opened over it, nor it
+  over the help.
+- A move, an undo, a restart or a first tip changes an attempt. Looking at a town doesn't.
+- A game learns of another's progress within a second, but doesn't change the attempt that's on the
+  screen. The town that I was last in is where I last arrived, played or pressed `q`, in any game.
+- If any of a town's saved moves don't fit it, its attempt and its restarts are put aside together.
+  Its best is judged separately.
+- A town past the tour has to be built before its saved moves can be tried, so that's done when I go
+  there. Until then the list trusts its saved par and best, if their checksum is right.
+- "Some saved progress couldn't be read." stays until I quit. "Progress isn't being saved." stays
+  until a save works, which is tried again and again. They take a row of their own, so a window that
+  was only just large enough may ask to be enlarged.
