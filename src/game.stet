@@ -10,6 +10,7 @@ pub type Game {
   pub readonly position: Position,
   // The position before each move so far.
   pub readonly past: List<Position> = [],
+  pub readonly moves: List<Direction> = [],
 }
   // Every scoop that she set out with is in the sack or on the ground, however she moves and
   // undoes.
@@ -18,8 +19,11 @@ pub type Game {
 
   // The rules are proved of one move, and this says that nothing but moves has changed the game.
   claim is_start(@puzzle, @past.first() else @position)
-  claim every i in 1..@past.size { is_move(@puzzle.town, @past[i - 1], @past[i]) }
-  claim if @past.last() is some(before) { is_move(@puzzle.town, before, @position) }
+  claim @moves.size == @past.size
+  claim every i in 1..@past.size { @past[i - 1].after(@puzzle.town, @moves[i - 1]) == @past[i] }
+  claim if @past.last() is some(before) {
+    before.after(@puzzle.town, @moves[@past.size - 1]) == @position
+  }
 
   // She's never inside a wall, and no scoop is wasted on a wall, on shelter or on another patch.
   claim is_sound(@puzzle.town, @position)
@@ -32,10 +36,6 @@ spec fn is_start(puzzle: Puzzle, position: Position) -> Bool {
     and position.visited.is_empty()
 }
 
-spec fn is_move(town: Town, before: Position, after: Position) -> Bool {
-  any direction: Direction { before.after(town, direction) == after }
-}
-
 spec fn is_sound(town: Town, position: Position) -> Bool {
   town.ground(position.caretaker) is not :house | :obstacle and every i, patch in position.grit {
     town.ground(patch) is :ice | :slope(_) and every j in 0..i { position.grit[j] != patch }
@@ -46,6 +46,19 @@ pub fn Game.new(take puzzle: Puzzle) -> Game {
   claim result.puzzle == puzzle and result.past.is_empty()
 
   Game { position: puzzle.start(), puzzle }
+}
+
+// Plays these moves from the start. Returns none if one of them can't be made, or comes after a
+// win.
+pub fn Game.replay(take puzzle: Puzzle, moves: [Direction]) -> Game? {
+  claim if result is some(played) { played.puzzle == old puzzle and played.moves == moves }
+
+  var played = Game.new(puzzle)
+  for direction in moves {
+    if played.is_won() or not played.step(direction) { return none }
+  }
+
+  played
 }
 
 pub fn Game.is_won(self) -> Bool {
@@ -63,10 +76,12 @@ pub fn Game.step(edit self, direction: Direction) -> Bool {
     none => not result and @position == old @position and @past == old @past
   }
 
+  claim @moves == if result { old @moves + [direction] } else { old @moves }
   claim @puzzle == old @puzzle
 
   next = @position.after(@puzzle.town, direction) else return false
   @past.push(replace(edit @position, next))
+  @moves.push(direction)
   true
 }
 
@@ -77,6 +92,7 @@ pub fn Game.undo(edit self) -> Bool {
   claim @puzzle == old @puzzle
 
   @position = @past.pop() else return false
+  _ = @moves.pop()
   true
 }
 

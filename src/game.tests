@@ -22,3 +22,22 @@ test "undo retraces any moves, one at a time" (moves: List<Direction>) {
   for earlier in reverse before { expect game.undo() and game == earlier }
   expect not game.undo()
 }
+
+test "a game's moves play it again, whatever was undone" (steps: List<Direction?>) {
+  var game = Game.new(puzzle_of("H..... ...#.. ..==.H ..B... ===...", 4, "LUDRULRRR"))
+  for step in steps {
+    if step is some(direction) and not game.is_won() {
+      _ = game.step(direction)
+    } else {
+      _ = game.undo()
+    }
+  }
+
+  expect Game.replay(game.puzzle, game.moves) == game
+}
+
+test "moves aren't played again if one can't be made, or comes after the win" {
+  expect Game.replay(hillside(), [:down]) is some(game) and game.is_won()
+  expect Game.replay(hillside(), [:left]) is none
+  expect Game.replay(hillside(), [:down, :up]) is none
+}
