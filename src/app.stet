@@ -5,6 +5,7 @@ import ./grid { Direction, Spot }
 import ./hint { Hint }
 import ./neighbors { Neighbor }
 import ./position { Position }
+import ./progress { Attempt, Play, Progress }
 
 pub type App {
   pub readonly page: Page,
@@ -21,6 +22,7 @@ pub type App {
   // The tip for the game as it stands, once it has been asked for, since finding one can be slow.
   tip: Hint? = none,
   pub is_help_open: Bool = false,
+  pub readonly progress: Progress,
 }
   claim @game.puzzle == @page.puzzle
   claim every attempt in @abandoned {
@@ -53,18 +55,46 @@ pub proof fn nobody_is_shown_on_ice(app: App) {
   }
 }
 
-pub fn App.new(take page: Page) -> App {
+// Begins a town afresh, whatever is remembered of it.
+pub fn App.new(take page: Page, take progress: Progress = Progress.new()) -> App {
   claim result.page == page and result.game.past.is_empty() and not result.is_gliding()
   claim result.abandoned.is_empty()
 
   fresh = Game.new(page.puzzle)
-  App { page, neighbors: neighbors.settled(fresh), game: fresh }
+  App { page, neighbors: neighbors.settled(fresh), game: fresh, progress }
+}
+
+// Comes back to a town as it was left, with everyone at rest.
+pub fn App.resume(take page: Page, take progress: Progress) -> App {
+  play = progress.play(page.number) else return App.new(page, progress)
+  (abandoned, played) = replay(page, play.value) else return App.new(page, progress)
+  App { page, abandoned, neighbors: neighbors.settled(played), game: played, progress }
+}
+
+// Returns the restarted attempts and the present one, or none if any of them doesn't fit the town.
+fn replay(page: Page, play: Play) -> (List<Frozen<Game>>, Game)? {
+  var abandoned = List<Frozen<Game>>()
+  for attempt in play.abandoned {
+    if attempt.moves.is_empty() { return none }
+    abandoned.push(Frozen.of(try Game.replay(copy page.puzzle, attempt.moves)))
+  }
+
+  (abandoned, try Game.replay(page.puzzle, play.present.moves))
+}
+
+// Call this after each change to the attempt.
+fn App.remember(edit self) {
+  @progress.add_play(Frozen.of(Play {
+    town: @page.number,
+    abandoned: @abandoned.map(attempt => Attempt { moves: attempt.moves }),
+    present: Attempt { moves: @game.moves },
+  }))
 }
 
 pub fn App.next_town(edit self) { @turn_to(@page.number.checked_add(1) else return) }
 pub fn App.previous_town(edit self) { @turn_to(TownNumber.of(@page.number - 1) else return) }
 
-fn App.turn_to(edit self, number: TownNumber) { self = App.new(atlas.page(number)) }
+fn App.turn_to(edit self, number: TownNumber) { self = App.resume(atlas.page(number), @progress) }
 
 // The grit, the sack and the visits to show, which don't change until she's seen to stop.
 pub fn App.shown_position(self) -> read Position {
@@ -96,6 +126,7 @@ pub fn App.step(edit self, direction: Direction) {
   if @game.step(direction) {
     @glide = before.squares_entered(@game.puzzle.town, direction)
     @tip = none
+    @remember()
   }
 
   @notice = if slide.stopper is :steepness {
@@ -139,17 +170,14 @@ pub fn App.undo(edit self) {
 
   claim @page == old @page and not @is_gliding()
 
-  @notice = ""
-  if not @game.undo() {
-    match @abandoned.pop() {
-      some(attempt) => @game = attempt.value
-      none => @notice = "There's nothing to undo."
-    }
-  }
+  can_undo = not @game.past.is_empty() or not @abandoned.is_empty()
+  if not @game.undo() and @abandoned.pop() is some(attempt) { @game = attempt.value }
 
+  @notice = if can_undo { "" } else { "There's nothing to undo." }
   @tip = none
   @glide.clear()
   @neighbors = neighbors.settled(@game)
+  if can_undo { @remember() }
 }
 
 pub fn App.restart(edit self) {
@@ -163,8 +191,10 @@ pub fn App.restart(edit self) {
   }
 
   var abandoned = copy @abandoned
-  if not @game.past.is_empty() { abandoned.push(Frozen.of(@game)) }
-  self = App { ..App.new(@page), abandoned }
+  has_moves = not @game.past.is_empty()
+  if has_moves { abandoned.push(Frozen.of(@game)) }
+  self = App { ..App.new(@page, @progress), abandoned }
+  if has_moves { @remember() }
 }
 
 // Undo after a restart restores the whole game with its moves, even if r was pressed twice.

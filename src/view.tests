@@ -223,11 +223,43 @@ test "n and p change the town, and so does Enter after a win" {
   expect screen_after(each("p", "\r")) == screen_after("")
 }
 
-test "changing towns forgets the moves and the restarts" {
+test "each town keeps its own moves, restarts and win, with everyone at rest" {
   var player = Player(atlas.page(2))
-  fresh = player.look()
-  expect player.play(each("w", "wrw")) != fresh and player.play(each("np", "pn")) == fresh
-  expect player.play("u").message == "There's nothing to undo."
+  keys = each("w", "wrw", "wr", "wasawd", "wasawdr")
+  var stayer = Player(atlas.page(2))
+  expect player.play(keys + each("np", "pn", "nap", "pdn")) == stayer.play(keys)
+  for _ in 0..8 { expect player.play("u") == stayer.play("u") }
+  expect player.look().message == "There's nothing to undo."
+}
+
+type AttemptKey = slide(Direction) | recorded_move | undo | restart | tip
+
+fn press(edit player: Player, key: AttemptKey) {
+  _ = player.play(match key {
+    :slide(direction) => screen.arrow_key(direction)
+    :recorded_move => player.state.page.puzzle.solution.get(player.state.game.past.size)
+        .map(direction => screen.arrow_key(direction))
+      else ""
+    :undo => "u"
+    :restart => "r"
+    :tip => "t"
+  })
+}
+
+test "a player who keeps leaving a town sees what one who stays does" (
+  keys: List<(AttemptKey, Bool)>,
+) {
+  set_time_limit(120s)
+  var leaver = Player(atlas.page(3)), stayer = Player(atlas.page(3))
+  for (key, leaves) in keys.first_items(30) {
+    press(edit leaver, key)
+    press(edit stayer, key)
+    if leaves { _ = leaver.play("naup") }
+    expect leaver.look().rows == stayer.look().rows
+    expect leaver.look().sidebar == stayer.look().sidebar
+    expect leaver.state.game == stayer.state.game
+    expect leaver.state.abandoned == stayer.state.abandoned
+  }
 }
 
 test "following the tips wins a town at par, in a terminal of 80 by 24" {
