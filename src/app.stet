@@ -5,14 +5,18 @@ import ./grid { Direction, Spot }
 import ./hint { Hint }
 import ./neighbors { Neighbor }
 import ./position { Position }
-import ./progress { Attempt, Play, Progress }
+import ./progress { Attempt, Play, Progress, Win }
+
+pub data Abandoned { game: Game, is_tipped: Bool }
 
 pub type App {
   pub readonly page: Page,
   pub readonly game: Game,
+  // Whether a tip has been given in this attempt, even before moves that were undone.
+  pub readonly is_tipped: Bool = false,
   // The attempts at this town that were restarted, earliest first. They're frozen, since the whole
   // state is copied for each key and each frame.
-  pub readonly abandoned: List<Frozen<Game>> = [],
+  pub readonly abandoned: List<Frozen<Abandoned>> = [],
   pub readonly neighbors: List<Neighbor>,
   // A move is made at once, and shown afterward. These are the squares that she's yet to be shown
   // sliding over, beginning with the one that she's shown on.
@@ -26,7 +30,7 @@ pub type App {
 }
   claim @game.puzzle == @page.puzzle
   claim every attempt in @abandoned {
-    attempt.puzzle == @page.puzzle and not attempt.past.is_empty()
+    attempt.game.puzzle == @page.puzzle and not attempt.game.past.is_empty()
   }
   claim @glide.is_empty() or not @game.past.is_empty()
 
@@ -68,15 +72,17 @@ pub fn App.new(take page: Page, take progress: Progress = Progress.new()) -> App
 pub fn App.resume(take page: Page, take progress: Progress) -> App {
   play = progress.play(page.number) else return App.new(page, progress)
   (abandoned, played) = replay(page, play.value) else return App.new(page, progress)
-  App { page, abandoned, neighbors: neighbors.settled(played), game: played, progress }
+  is_tipped = play.present.is_tipped
+  App { page, is_tipped, abandoned, neighbors: neighbors.settled(played), game: played, progress }
 }
 
 // Returns the restarted attempts and the present one, or none if any of them doesn't fit the town.
-fn replay(page: Page, play: Play) -> (List<Frozen<Game>>, Game)? {
-  var abandoned = List<Frozen<Game>>()
+fn replay(page: Page, play: Play) -> (List<Frozen<Abandoned>>, Game)? {
+  var abandoned = List<Frozen<Abandoned>>()
   for attempt in play.abandoned {
     if attempt.moves.is_empty() { return none }
-    abandoned.push(Frozen.of(try Game.replay(copy page.puzzle, attempt.moves)))
+    played = try Game.replay(copy page.puzzle, attempt.moves)
+    abandoned.push(Frozen.of(Abandoned { game: played, is_tipped: attempt.is_tipped }))
   }
 
   (abandoned, try Game.replay(page.puzzle, play.present.moves))
@@ -86,9 +92,14 @@ fn replay(page: Page, play: Play) -> (List<Frozen<Game>>, Game)? {
 fn App.remember(edit self) {
   @progress.add_play(Frozen.of(Play {
     town: @page.number,
-    abandoned: @abandoned.map(attempt => Attempt { moves: attempt.moves }),
-    present: Attempt { moves: @game.moves },
+    abandoned: @abandoned.map(it => Attempt { moves: it.game.moves, is_tipped: it.is_tipped }),
+    present: Attempt { moves: @game.moves, is_tipped: @is_tipped },
   }))
+}
+
+fn App.score_win(edit self) {
+  has_star = @game.moves.size <= @page.puzzle.solution.size and not @is_tipped
+  @progress.add_win(Win { town: @page.number, moves: @game.moves, has_star })
 }
 
 pub fn App.next_town(edit self) { @turn_to(@page.number.checked_add(1) else return) }
@@ -127,6 +138,7 @@ pub fn App.step(edit self, direction: Direction) {
     @glide = before.squares_entered(@game.puzzle.town, direction)
     @tip = none
     @remember()
+    if @game.is_won() { @score_win() }
   }
 
   @notice = if slide.stopper is :steepness {
@@ -163,7 +175,7 @@ pub fn App.undo(edit self) {
   claim if not (old @game).past.is_empty() {
     @game.past + [@game.position] == (old @game).past and @abandoned == old @abandoned
   } else if not (old @abandoned).is_empty() {
-    @abandoned + [Frozen.of(@game)] == old @abandoned
+    @abandoned + [Frozen.of(Abandoned { game: @game, is_tipped: @is_tipped })] == old @abandoned
   } else {
     @game == old @game and @abandoned.is_empty()
   }
@@ -171,7 +183,10 @@ pub fn App.undo(edit self) {
   claim @page == old @page and not @is_gliding()
 
   can_undo = not @game.past.is_empty() or not @abandoned.is_empty()
-  if not @game.undo() and @abandoned.pop() is some(attempt) { @game = attempt.value }
+  if not @game.undo() and @abandoned.pop() is some(attempt) {
+    @game = attempt.game
+    @is_tipped = attempt.is_tipped
+  }
 
   @notice = if can_undo { "" } else { "There's nothing to undo." }
   @tip = none
@@ -187,14 +202,19 @@ pub fn App.restart(edit self) {
   claim if (old @game).past.is_empty() {
     @game == old @game and @abandoned == old @abandoned
   } else {
-    @abandoned == old @abandoned + [Frozen.of(old @game)]
+    @abandoned
+      == old @abandoned + [Frozen.of(Abandoned { game: old @game, is_tipped: old @is_tipped })]
   }
 
   var abandoned = copy @abandoned
   has_moves = not @game.past.is_empty()
-  if has_moves { abandoned.push(Frozen.of(@game)) }
+  is_change = has_moves or @is_tipped
+  if has_moves {
+    abandoned.push(Frozen.of(Abandoned { game: @game, is_tipped: @is_tipped }))
+  }
+
   self = App { ..App.new(@page, @progress), abandoned }
-  if has_moves { @remember() }
+  if is_change { @remember() }
 }
 
 // Undo after a restart restores the whole game with its moves, even if r was pressed twice.
@@ -206,7 +226,9 @@ pub fn undo_restores_attempt(app: App, is_pressed_twice: Bool) -> Bool {
   changed.restart()
   if is_pressed_twice { changed.restart() }
   changed.undo()
-  changed.game == app.game and changed.abandoned == app.abandoned
+  changed.game == app.game
+    and changed.abandoned == app.abandoned
+    and changed.is_tipped == app.is_tipped
 }
 
 pub fn App.give_hint(edit self) {
@@ -216,6 +238,10 @@ pub fn App.give_hint(edit self) {
   tip = @tip else hint.for_game(@game)
   @tip = tip
   @notice = words_for(tip)
+  if not @is_tipped {
+    @is_tipped = true
+    @remember()
+  }
 }
 
 // Asking again for a tip takes no search, even after the animation or a step that can't move her.

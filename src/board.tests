@@ -72,12 +72,16 @@ fn expect_board_shows(seen: Screen, model: Game) {
   }
 }
 
-fn expect_words_show(seen: Screen, model: Game) {
+fn expect_words_show(seen: Screen, model: Game, wins: [Size]) {
   (streets, now) = (model.puzzle.town, model.position)
   (moves, par) = (model.past.size, model.puzzle.solution.size)
   var sidebar: List<Text> = ["Scoops: {now.scoops}"]
   sidebar.push(("● ".repeat(now.scoops) + "○ ".repeat(model.puzzle.scoops - now.scoops)).trim())
   sidebar.push("Moves: {moves} (par {par})")
+  if wins.min() is some(best) {
+    sidebar.push("Best: {best}" + if best == par { " ★" } else { "" })
+  }
+
   for index, house in streets.houses {
     status = if not now.visited.has(house) {
       "not visited"
@@ -95,10 +99,11 @@ fn expect_words_show(seen: Screen, model: Game) {
   expect seen.message.contains("not a step wasted") == (model.is_won() and moves <= par)
 }
 
-// Checks a screen on which everyone has stopped moving.
-fn expect_screen_shows(seen: Screen, model: Game) {
+// Checks a screen on which everyone has stopped moving. `wins` has the length of each win so far,
+// none of them with a tip.
+fn expect_screen_shows(seen: Screen, model: Game, wins: [Size] = []) {
   expect_board_shows(seen, model)
-  expect_words_show(seen, model)
+  expect_words_show(seen, model, wins)
 }
 
 // Town 0 is the sampler.
@@ -111,13 +116,14 @@ fn test_page(number: TestTown) -> Page {
 test "the screen is true at each move of each town's solution, and of undoing it" {
   set_time_limit(120s)
   page = test_page(each(0..=16))
-  var player = Player(page), model = Game.new(page.puzzle)
+  var player = Player(page), model = Game.new(page.puzzle), wins = List<Size>()
   for direction in page.puzzle.solution {
     expect model.step(direction)
-    expect_screen_shows(player.play(screen.arrow_key(direction)), model)
+    if model.is_won() { wins.push(model.past.size) }
+    expect_screen_shows(player.play(screen.arrow_key(direction)), model, wins)
   }
 
-  while model.undo() { expect_screen_shows(player.play("u"), model) }
+  while model.undo() { expect_screen_shows(player.play("u"), model, wins) }
 }
 
 test "nothing is drawn in its background's color, however few colors the terminal has" {
@@ -155,7 +161,7 @@ test "the screen is true after any moves, in any town" (number: TestTown, moves:
   var player = Player(page), model = Game.new(page.puzzle)
 
   // The game as it was before each step that undo can take back.
-  var history = List<Game>()
+  var history = List<Game>(), wins = List<Size>()
   for move in moves.first_items(30) {
     seen = player.play(keys_of(move, model))
     before = copy model
@@ -166,7 +172,8 @@ test "the screen is true after any moves, in any town" (number: TestTown, moves:
     if move is :restart { model = Game.new(page.puzzle) }
     if model != before { history.push(before) }
     if move is :undo and history.pop() is some(earlier) { model = earlier }
-    expect_screen_shows(seen, model)
+    if model.is_won() { wins.push(model.past.size) }
+    expect_screen_shows(seen, model, wins)
   }
 }
 

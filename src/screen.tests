@@ -109,6 +109,11 @@ fn read_screen(frame: Frame) -> Screen {
 // All of the text, with just one space between words, wherever the lines were broken.
 pub fn Screen.words(self) -> Text { squeezed(@text) }
 
+// What the sidebar gives as the best, if it has that line.
+pub fn Screen.best(self) -> Text? {
+  @sidebar.filter_map(line => line.strip_prefix("Best: ").map(score => "{score}")).first()
+}
+
 pub fn Screen.squares(self) -> List<Square> { @rows.flat_map(row => copy row) }
 
 // The floors, in the form that `Town.parse` reads.

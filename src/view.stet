@@ -105,6 +105,7 @@ fn sidebar(app: App) {
     wraps: false,
   )
   ui.label("Moves: {app.game.past.size} (par {app.game.puzzle.solution.size})")
+  if app.progress.best(app.page.number) is some(best) { ui.label("Best: {best.score()}") }
   ui.label("")
   for neighbor in app.neighbors {
     status = neighbor.status(app.game.puzzle.town, shown)

@@ -90,7 +90,13 @@ test "she's told when a slope stops her or the sack is empty, and not otherwise"
 
 test "undo and restart put the screen back" {
   expect screen_after("wd" + each("u", "z", "\x7f")) == screen_after("w")
-  expect screen_after("ddr") == screen_after("")
+  expect screen_after("wdr") == screen_after("")
+
+  // A win leaves its best behind.
+  var winner = Player(practice()), fresh = Player(practice())
+  restarted = winner.play("ddr")
+  expect restarted.rows == fresh.look().rows and restarted.message == fresh.look().message
+  expect restarted.sidebar.filter(line => line != "Best: 2 ★") == fresh.look().sidebar
   expect screen_after("u").contains("nothing to undo")
 }
 
@@ -258,8 +264,39 @@ test "a player who keeps leaving a town sees what one who stays does" (
     expect leaver.look().rows == stayer.look().rows
     expect leaver.look().sidebar == stayer.look().sidebar
     expect leaver.state.game == stayer.state.game
+    expect leaver.state.is_tipped == stayer.state.is_tipped
     expect leaver.state.abandoned == stayer.state.abandoned
   }
+}
+
+fn best_after(number: atlas.TownNumber, keys: Str) -> Text? {
+  var player = Player(atlas.page(number))
+  player.play(keys).best()
+}
+
+test "the best is the fewest moves of any win, and a win in par has a star" {
+  var player = Player(atlas.page(1))
+  expect player.play("swd").best() is none
+  expect player.play("s").best() == "4"
+  expect player.play("rds").best() == "2 ★"
+  longer = player.play("rssddd")
+  expect longer.message.starts_with("Warm bread") and longer.sidebar.has("Moves: 5 (par 2)")
+  expect longer.best() == "2 ★" and player.play("u").best() == "2 ★"
+  expect player.play("n").best() is none
+}
+
+test "a win counts from its key, whatever cuts the slide short" {
+  expect best_after(1, "ds" + each("u", "r", "np")) == "2 ★"
+}
+
+test "a tip costs the star until a restart, and comes back with its attempt" {
+  expect best_after(3, each("tawds", "awdts", "tauawds", "tnpawds", "taruwds", "tarruwds")) == "4"
+  expect best_after(3, each("trawds", "trnpawds", "tarawds", "artuwds", "ntpawds")) == "4 ★"
+  expect best_after(3, each("awdstus", "awdsrtawds", "tawdsrawds")) == "4 ★"
+}
+
+test "a win in par is praised even after a tip" {
+  expect message_after(atlas.page(3), "tawds").contains("not a step wasted")
 }
 
 test "following the tips wins a town at par, in a terminal of 80 by 24" {
