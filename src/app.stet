@@ -6,6 +6,7 @@ import ./hint { Hint }
 import ./neighbors { Neighbor }
 import ./position { Position }
 import ./progress { Attempt, Play, Progress, Win }
+import ./roster { Roster }
 
 pub data Abandoned { game: Game, is_tipped: Bool }
 
@@ -26,6 +27,8 @@ pub type App {
   // The tip for the game as it stands, once it has been asked for, since finding one can be slow.
   tip: Hint? = none,
   pub is_help_open: Bool = false,
+  // The list of towns, while it's open.
+  pub roster: Roster? = none,
   pub readonly progress: Progress,
 }
   claim @game.puzzle == @page.puzzle
@@ -92,18 +95,27 @@ fn replay(page: Page, play: Play) -> (List<Frozen<Abandoned>>, Game)? {
 fn App.remember(edit self) {
   @progress.add_play(Frozen.of(Play {
     town: @page.number,
+    par: @page.puzzle.solution.size,
     abandoned: @abandoned.map(it => Attempt { moves: it.game.moves, is_tipped: it.is_tipped }),
     present: Attempt { moves: @game.moves, is_tipped: @is_tipped },
   }))
 }
 
 fn App.score_win(edit self) {
-  has_star = @game.moves.size <= @page.puzzle.solution.size and not @is_tipped
-  @progress.add_win(Win { town: @page.number, moves: @game.moves, has_star })
+  par = @page.puzzle.solution.size
+  has_star = @game.moves.size <= par and not @is_tipped
+  @progress.add_win(Win { town: @page.number, par, moves: @game.moves, has_star })
 }
 
 pub fn App.next_town(edit self) { @turn_to(@page.number.checked_add(1) else return) }
 pub fn App.previous_town(edit self) { @turn_to(TownNumber.of(@page.number - 1) else return) }
+
+pub fn App.open_roster(edit self) { @roster = Roster.new(@page, @progress) }
+
+pub fn App.go_to_chosen_town(edit self) {
+  open = @roster.take() else return
+  if open.chosen_town() != @page.number { @turn_to(open.chosen_town()) }
+}
 
 fn App.turn_to(edit self, number: TownNumber) { self = App.resume(atlas.page(number), @progress) }
 

@@ -254,6 +254,14 @@ const plans = [
 const name_starts = ["Sleet", "Icicle", "Mitten", "Crumpet", "Rime", "Toboggan", "Lantern", "Holly"]
 const name_ends = ["Hill", "Brow", "Terrace", "Bank", "Rise", "Fell", "Steps"]
 
+pub const tour_size = tour.size
+
+pub fn name(number: TownNumber) -> Text {
+  if tour.get(number - 1) is some(record) { return record.name }
+  beyond = number - 1 - tour.size
+  "{name_starts[beyond % name_starts.size]} {name_ends[beyond % name_ends.size]}"
+}
+
 pub fn page(number: TownNumber) -> Page {
   if tour.get(number - 1) is some(record) {
     return Page { number, name: record.name, advice: record.advice, puzzle: record.puzzle() }
@@ -262,7 +270,7 @@ pub fn page(number: TownNumber) -> Page {
   beyond = number - 1 - tour.size
   Page {
     number,
-    name: "{name_starts[beyond % name_starts.size]} {name_ends[beyond % name_ends.size]}",
+    name: name(number),
     advice: "Visit every neighbor, and leave each a safe way to the bakery.",
     puzzle: builder.build(number, plans[beyond % plans.size]),
   }

@@ -114,6 +114,16 @@ pub fn Screen.best(self) -> Text? {
   @sidebar.filter_map(line => line.strip_prefix("Best: ").map(score => "{score}")).first()
 }
 
+// The rows of the list of towns, with just one space between words. The chosen one begins with >.
+// The scroll bar is left out.
+pub fn Screen.listed(self) -> List<Text> {
+  @text.lines()
+    .filter(line => line.contains("  par "))
+    .map(line => squeezed(line.replace("┃", "").replace("│", "")))
+}
+
+pub fn Screen.chosen(self) -> Text? { @listed().first_where(row => row.starts_with(">")) }
+
 pub fn Screen.squares(self) -> List<Square> { @rows.flat_map(row => copy row) }
 
 // The floors, in the form that `Town.parse` reads.

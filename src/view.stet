@@ -28,6 +28,7 @@ table keys_for(direction: Direction) -> [Key; 3] {
 
 pub fn show(edit app: App) {
   if ui.is_pressed(:char('q')) { ui.quit() }
+  if app.roster is not none { return show_roster(edit app) }
   if ui.is_pressed(:char('?')) or (app.is_help_open and ui.is_pressed(:escape)) {
     app.is_help_open = not app.is_help_open
   }
@@ -41,9 +42,20 @@ pub fn show(edit app: App) {
   if is_anyone_walking and ui.every("walk", walking_pace) { app.walk_neighbors() }
 }
 
+fn show_roster(edit app: App) {
+  edit roster = app.roster else return
+  roster.show()
+  if is_pressed(:up) { roster.move_up() }
+  if is_pressed(:down) { roster.move_down() }
+  if ui.is_pressed(:enter) { app.go_to_chosen_town() }
+  if ui.is_pressed(:char('m')) or ui.is_pressed(:escape) { app.roster = none }
+}
+
+fn is_pressed(direction: Direction) -> Bool { keys_for(direction).any(key => ui.is_pressed(key)) }
+
 fn handle_keys(edit app: App) {
   for direction in Direction.all {
-    if keys_for(direction).any(key => ui.is_pressed(key)) { app.step(direction) }
+    if is_pressed(direction) { app.step(direction) }
   }
 
   if ui.is_pressed(:char('u')) or ui.is_pressed(:char('z')) or ui.is_pressed(:backspace) {
@@ -54,6 +66,7 @@ fn handle_keys(edit app: App) {
   if ui.is_pressed(:char('t')) { app.give_hint() }
   if ui.is_pressed(:char('n')) or (app.game.is_won() and ui.is_pressed(:enter)) { app.next_town() }
   if ui.is_pressed(:char('p')) { app.previous_town() }
+  if ui.is_pressed(:char('m')) { app.open_roster() }
 }
 
 // Any remark fits in two rows, but a town's advice may take more in a narrow window.
@@ -146,6 +159,7 @@ fn key_line() {
     ("r", "restart"),
     ("t", "tip"),
     ("n/p", "town"),
+    ("m", "list"),
     ("?", "help"),
     ("q", "quit"),
   ]

@@ -42,7 +42,7 @@ test "q quits, and a key that isn't listed does nothing" {
   key = Char(u8(each(32..127)))
   var player = Player(crossroads())
   before = player.play("w")
-  expect (player.play("{key}") != before) == "asdhjluzrtn?".chars.has(key)
+  expect (player.play("{key}") != before) == "asdhjluzrtnm?".chars.has(key)
   expect player.session.has_quit() == (key == 'q')
 }
 
