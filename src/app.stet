@@ -3,12 +3,11 @@ import ./atlas { Page, TownNumber }
 import ./game { Game }
 import ./grid { Direction, Spot }
 import ./hint { Hint }
+import ./memory { Memory }
 import ./neighbors { Neighbor }
 import ./position { Position }
-import ./progress { Attempt, Play, Progress, Win }
+import ./progress { Abandoned, Attempt, Win }
 import ./roster { Roster }
-
-pub data Abandoned { game: Game, is_tipped: Bool }
 
 pub type App {
   pub readonly page: Page,
@@ -29,7 +28,7 @@ pub type App {
   pub is_help_open: Bool = false,
   // The list of towns, while it's open.
   pub roster: Roster? = none,
-  pub readonly progress: Progress,
+  pub memory: Memory,
 }
   claim @game.puzzle == @page.puzzle
   claim every attempt in @abandoned {
@@ -63,61 +62,51 @@ pub proof fn nobody_is_shown_on_ice(app: App) {
 }
 
 // Begins a town afresh, whatever is remembered of it.
-pub fn App.new(take page: Page, take progress: Progress = Progress.new()) -> App {
+pub fn App.new(take page: Page, take memory: Memory = Memory.new()) -> App {
   claim result.page == page and result.game.past.is_empty() and not result.is_gliding()
   claim result.abandoned.is_empty()
 
   fresh = Game.new(page.puzzle)
-  App { page, neighbors: neighbors.settled(fresh), game: fresh, progress }
+  App { page, neighbors: neighbors.settled(fresh), game: fresh, memory }
 }
 
 // Comes back to a town as it was left, with everyone at rest.
-pub fn App.resume(take page: Page, take progress: Progress) -> App {
-  play = progress.play(page.number) else return App.new(page, progress)
-  (abandoned, played) = replay(page, play.value) else return App.new(page, progress)
+pub fn App.resume(take page: Page, take memory: Memory) -> App {
+  memory.check(page)
+  memory.note_stay(page.number)
+  play = memory.known.play(page.number) else return App.new(page, memory)
+  (abandoned, played) = play.value.replay(page.puzzle) else panic("it was just checked")
   is_tipped = play.present.is_tipped
-  App { page, is_tipped, abandoned, neighbors: neighbors.settled(played), game: played, progress }
+  App { page, is_tipped, abandoned, neighbors: neighbors.settled(played), game: played, memory }
 }
 
-// Returns the restarted attempts and the present one, or none if any of them doesn't fit the town.
-fn replay(page: Page, play: Play) -> (List<Frozen<Abandoned>>, Game)? {
-  var abandoned = List<Frozen<Abandoned>>()
-  for attempt in play.abandoned {
-    if attempt.moves.is_empty() { return none }
-    played = try Game.replay(copy page.puzzle, attempt.moves)
-    abandoned.push(Frozen.of(Abandoned { game: played, is_tipped: attempt.is_tipped }))
-  }
-
-  (abandoned, try Game.replay(page.puzzle, play.present.moves))
-}
-
-// Call this after each change to the attempt.
+// Call this after each change to the attempt, and at no other time, or it could replace a later
+// attempt from another game.
 fn App.remember(edit self) {
-  @progress.add_play(Frozen.of(Play {
-    town: @page.number,
-    par: @page.puzzle.solution.size,
-    abandoned: @abandoned.map(it => Attempt { moves: it.game.moves, is_tipped: it.is_tipped }),
-    present: Attempt { moves: @game.moves, is_tipped: @is_tipped },
-  }))
+  @memory.note_play(
+    @page,
+    @abandoned.map(it => Attempt { moves: it.game.moves, is_tipped: it.is_tipped }),
+    Attempt { moves: @game.moves, is_tipped: @is_tipped },
+  )
 }
 
 fn App.score_win(edit self) {
   par = @page.puzzle.solution.size
   has_star = @game.moves.size <= par and not @is_tipped
-  @progress.add_win(Win { town: @page.number, par, moves: @game.moves, has_star })
+  @memory.note_win(Win { town: @page.number, par, moves: @game.moves, has_star })
 }
 
 pub fn App.next_town(edit self) { @turn_to(@page.number.checked_add(1) else return) }
 pub fn App.previous_town(edit self) { @turn_to(TownNumber.of(@page.number - 1) else return) }
 
-pub fn App.open_roster(edit self) { @roster = Roster.new(@page, @progress) }
+pub fn App.open_roster(edit self) { @roster = Roster.new(@page, @memory.known) }
 
 pub fn App.go_to_chosen_town(edit self) {
   open = @roster.take() else return
   if open.chosen_town() != @page.number { @turn_to(open.chosen_town()) }
 }
 
-fn App.turn_to(edit self, number: TownNumber) { self = App.resume(atlas.page(number), @progress) }
+fn App.turn_to(edit self, number: TownNumber) { self = App.resume(atlas.page(number), @memory) }
 
 // The grit, the sack and the visits to show, which don't change until she's seen to stop.
 pub fn App.shown_position(self) -> read Position {
@@ -225,7 +214,7 @@ pub fn App.restart(edit self) {
     abandoned.push(Frozen.of(Abandoned { game: @game, is_tipped: @is_tipped }))
   }
 
-  self = App { ..App.new(@page, @progress), abandoned }
+  self = App { ..App.new(@page, @memory), abandoned }
   if is_change { @remember() }
 }
 

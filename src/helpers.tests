@@ -1,6 +1,8 @@
 // Shorthand for the tests.
-import ./grid { Spot }
+import ./atlas { TownNumber }
+import ./grid { Direction, Spot }
 import ./position { Position }
+import ./progress { Attempt, Entry, Play, Win }
 import ./puzzle { Puzzle }
 import ./town { Town }
 
@@ -24,4 +26,18 @@ pub fn played(map: Str, scoops: Size, moves: Str) -> Position {
 pub fn puzzle_of(map: Str, scoops: Size, solution: Str) -> Puzzle {
   moves = grid.parse_moves(solution) else panic("bad moves")
   Puzzle.of(town_of(map), scoops, moves) else panic("that doesn't solve it")
+}
+
+fn moves_of(letters: Str) -> List<Direction> { grid.parse_moves(letters) else panic("bad moves") }
+
+// `attempts` has a slash at each restart, as in "UL/L/".
+pub fn play_of(town: TownNumber, attempts: Str, second: u8 = 1) -> Entry {
+  var abandoned = attempts.split('/').map(letters => Attempt { moves: moves_of(letters) })
+  present = abandoned.pop() else panic("there's always a last part")
+  changed_at = Moment.from_seconds(second)
+  :play(Frozen.of(Play { town, par: 20, abandoned, present, changed_at }))
+}
+
+pub fn win_of(town: TownNumber, moves: Str, has_star: Bool = false) -> Entry {
+  :win(Win { town, par: 20, moves: moves_of(moves), has_star })
 }

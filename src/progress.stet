@@ -1,7 +1,9 @@
 // What's remembered of each town. It holds moves and never positions, so that the only way back to
 // a position is to play the rules.
 import ./atlas { TownNumber }
+import ./game { Game }
 import ./grid { Direction }
+import ./puzzle { Puzzle }
 
 pub data Attempt { moves: List<Direction> = [], is_tipped: Bool = false }
 
@@ -11,16 +13,70 @@ pub data Play {
   par: Size,
   abandoned: List<Attempt> = [],
   present: Attempt = Attempt {},
+  changed_at: Moment,
 }
 
 pub fn Play.is_started(self) -> Bool { not @present.moves.is_empty() or not @abandoned.is_empty() }
 
+// A restarted attempt, as undo brings it back.
+pub data Abandoned { game: Game, is_tipped: Bool }
+
+// Returns the restarted attempts and the present one, or none if any of them doesn't fit the town.
+pub fn Play.replay(self, puzzle: Puzzle) -> (List<Frozen<Abandoned>>, Game)? {
+  var abandoned = List<Frozen<Abandoned>>()
+  for attempt in @abandoned {
+    if attempt.moves.is_empty() { return none }
+    played = try Game.replay(copy puzzle, attempt.moves)
+    abandoned.push(Frozen.of(Abandoned { game: played, is_tipped: attempt.is_tipped }))
+  }
+
+  (abandoned, try Game.replay(puzzle, @present.moves))
+}
+
 pub data Win { town: TownNumber, par: Size, moves: List<Direction>, has_star: Bool }
+
+pub fn Win.fits(self, puzzle: Puzzle) -> Bool {
+  if @has_star and @moves.size > puzzle.solution.size { return false }
+  Game.replay(puzzle, @moves) is some(played) and played.is_won()
+}
+
+fn Win.or_better(self, other: Win) -> Win {
+  shorter = if other.moves.size < @moves.size { other } else { self }
+  Win { ..shorter, has_star: @has_star or other.has_star }
+}
+
+// As in "4", or "2 ★".
+pub fn Win.score(self) -> Text {
+  if @has_star { "{@moves.size} ★" } else { "{@moves.size}" }
+}
+
+// That the player was in a town at some time.
+pub data Stay { town: TownNumber, at: Moment }
+
+// One piece of progress, which is trusted or not as a whole.
+pub type Entry = play(Frozen<Play>) | win(Win) | stay(Stay)
+
+pub fn Entry.town(self) -> TownNumber {
+  match self {
+    :play(play) => play.town
+    :win(win) => win.town
+    :stay(stay) => stay.town
+  }
+}
+
+pub fn Entry.fits(self, puzzle: Puzzle) -> Bool {
+  match self {
+    :play(play) => play.value.replay(puzzle) is not none
+    :win(win) => win.fits(puzzle)
+    :stay(_) => true
+  }
+}
 
 // The maps are frozen, since the whole state is copied for each key and each frame.
 pub type Progress {
   plays: Frozen<Map<TownNumber, Frozen<Play>>> = Frozen.of(Map()),
   bests: Frozen<Map<TownNumber, Win>> = Frozen.of(Map()),
+  pub readonly last_stay: Stay? = none,
 }
 
 pub fn Progress.new() -> Progress { Progress {} }
@@ -41,21 +97,33 @@ pub fn Progress.pars(self) -> Map<TownNumber, Size> {
   pars
 }
 
-pub fn Progress.add_play(edit self, take play: Frozen<Play>) {
-  @plays.edit_value(plays => plays[play.town] = play)
+// Whether an entry is later than the one that's here, or is a better win.
+pub fn Progress.lacks(self, entry: Entry) -> Bool {
+  match entry {
+    :play(play) => not (@play(play.town) is some(known) and known.changed_at >= play.changed_at)
+    :win(win) => not (@best(win.town) is some(known) and known.or_better(win) == known)
+    :stay(stay) => not (@last_stay is some(known) and known.at >= stay.at)
+  }
 }
 
-pub fn Progress.add_win(edit self, win: Win) {
-  best = if @best(win.town) is some(known) { known.or_better(win) } else { copy win }
-  @bests.edit_value(bests => bests[win.town] = best)
+// Keeps the later attempt and the better win, so entries may come in any order, and more than once.
+pub fn Progress.add(edit self, entry: Entry) {
+  if not @lacks(entry) { return }
+  match entry {
+    :play(play) => @plays.edit_value(plays => plays[play.town] = play)
+    :win(win) => {
+      best = if @best(win.town) is some(known) { known.or_better(win) } else { copy win }
+      @bests.edit_value(bests => bests[win.town] = best)
+    }
+    :stay(stay) => @last_stay = stay
+  }
 }
 
-fn Win.or_better(self, other: Win) -> Win {
-  shorter = if other.moves.size < @moves.size { other } else { self }
-  Win { ..shorter, has_star: @has_star or other.has_star }
-}
-
-// As in "4", or "2 ★".
-pub fn Win.score(self) -> Text {
-  if @has_star { "{@moves.size} ★" } else { "{@moves.size}" }
+// Removes what's here for the entry's town, if it's an attempt or a win.
+pub fn Progress.remove(edit self, entry: Entry) {
+  match entry {
+    :play(play) => _ = @plays.edit_value(plays => plays.swap_remove(play.town))
+    :win(win) => _ = @bests.edit_value(bests => bests.swap_remove(win.town))
+    :stay(_) => {}
+  }
 }

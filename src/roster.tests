@@ -1,5 +1,4 @@
-import ./app { App }
-import ./progress { Attempt, Play }
+import ./helpers
 import ./screen { Player }
 
 test "the list has the tour, with each town's name, par and standing" {
@@ -71,13 +70,8 @@ test "q quits from the list, and no other key plays behind it" {
 
 test "the choice stays in sight in a long list, or a short window" {
   set_time_limit(120s)
-  var played = Progress.new()
-  for town in reverse 17..=60 {
-    played.add_play(Frozen.of(Play { town, par: 20, present: Attempt { moves: [:up] } }))
-  }
-
   var player = Player(atlas.page(16), each((80, 24), (54, 11)))
-  player.state = App.new(atlas.page(16), played)
+  for town in reverse 17..=60 { player.state.memory.learn(helpers.play_of(town, "U")) }
   _ = player.play("m")
   key = each("s", "\x1b[B")
   for town in 16..=60 {

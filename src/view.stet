@@ -43,6 +43,7 @@ pub fn show(edit app: App) {
 }
 
 fn show_roster(edit app: App) {
+  show_warning(app)
   edit roster = app.roster else return
   roster.show()
   if is_pressed(:up) { roster.move_up() }
@@ -74,12 +75,27 @@ fn message_rows(app: App, columns: Size) -> Size {
   max(2, tui.wrap([Run { text: app.page.advice }], columns).size)
 }
 
+// What's wrong with the saved progress, or nothing.
+fn warning(app: App) -> Text {
+  if app.memory.has_met_damage { "Some saved progress couldn't be read." } else { "" }
+}
+
+fn warning_rows(app: App, columns: Size) -> Size {
+  if warning(app).is_empty() { 0 } else { tui.wrap([Run { text: warning(app) }], columns).size }
+}
+
+fn show_warning(app: App) {
+  if warning(app).is_empty() { return }
+  ui.text(warning(app), style: Style { color: :yellow }, align: :center)
+}
+
 fn screen(app: App, columns: Size, rows: Size) {
   (board_columns, board_rows) = board.size(app.game.puzzle.town)
   needed_columns = board_columns + sidebar_columns
   fixed_rows = board_rows + title_and_key_rows
-  if columns < needed_columns or rows < fixed_rows + message_rows(app, columns) {
-    needed_rows = fixed_rows + message_rows(app, needed_columns)
+  if columns < needed_columns
+      or rows < fixed_rows + message_rows(app, columns) + warning_rows(app, columns) {
+    needed_rows = fixed_rows + message_rows(app, needed_columns) + warning_rows(app, needed_columns)
     return ui.text(
       "This town needs a window of {needed_columns} by {needed_rows}. Enlarge it, or press q to quit."
     )
@@ -90,6 +106,7 @@ fn screen(app: App, columns: Size, rows: Size) {
     style: bold,
     align: :center,
   )
+  show_warning(app)
   ui.spacer()
   ui.row(() => {
     ui.spacer()
@@ -118,7 +135,7 @@ fn sidebar(app: App) {
     wraps: false,
   )
   ui.label("Moves: {app.game.past.size} (par {app.game.puzzle.solution.size})")
-  if app.progress.best(app.page.number) is some(best) { ui.label("Best: {best.score()}") }
+  if app.memory.known.best(app.page.number) is some(best) { ui.label("Best: {best.score()}") }
   ui.label("")
   for neighbor in app.neighbors {
     status = neighbor.status(app.game.puzzle.town, shown)

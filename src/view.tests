@@ -176,6 +176,20 @@ test "no window cuts off any of a town's squares or words" {
     for direction in copy player.state.page.puzzle.solution { player.state.step(direction) }
   }
 
+  expect_whole_in_small_windows(edit player)
+}
+
+test "nor does a warning about the saved progress" {
+  set_time_limit(120s)
+  var player = Player(atlas.page(each(1, 2, 3, 13, 16, 19)), (120, 40))
+  player.state.memory.has_met_damage = true
+  expect_whole_in_small_windows(edit player)
+  player.session.resize((80, 24))
+  expect player.look().text.contains("BREAD")
+  expect player.play(each("", "m")).text.contains("Some saved progress couldn't be read.")
+}
+
+fn expect_whole_in_small_windows(edit player: Player) {
   roomy = player.play("")
   (board_columns, board_rows) = (5 * roomy.rows[0].size, 2 * roomy.rows.size)
   for columns in board_columns + 23..=80 {

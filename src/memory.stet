@@ -1,0 +1,67 @@
+// What one running game knows of the player's progress, from its own play and from what was saved.
+import ./atlas { Page, TownNumber }
+import ./progress { Attempt, Entry, Play, Progress, Stay, Win }
+
+pub type Memory {
+  pub readonly known: Progress = Progress.new(),
+  // Saved entries that turned out not to fit their towns.
+  pub readonly rejected: List<Entry> = [],
+  // The time that a change is stamped with.
+  pub now: Moment = Moment.epoch(),
+  pub has_met_damage: Bool = false,
+}
+
+pub fn Memory.new() -> Memory { Memory {} }
+
+// A change counts as later than the one that it follows, even if the clock has been put back.
+fn Memory.stamp_after(self, earlier: Moment?) -> Moment {
+  if earlier is some(time) { max(@now, time + 1us) } else { @now }
+}
+
+pub fn Memory.note_stay(edit self, town: TownNumber) {
+  @known.add(:stay(Stay { town, at: @stamp_after(@known.last_stay?.at) }))
+}
+
+pub fn Memory.note_play(
+  edit self,
+  page: Page,
+  take abandoned: List<Attempt>,
+  take present: Attempt,
+) {
+  (town, par) = (page.number, page.puzzle.solution.size)
+  changed_at = @stamp_after(@known.play(town)?.changed_at)
+  @known.add(:play(Frozen.of(Play { town, par, abandoned, present, changed_at })))
+  @note_stay(town)
+}
+
+pub fn Memory.note_win(edit self, take win: Win) { @known.add(:win(win)) }
+
+// Takes in a saved entry. It's tried at once if its town is of the tour or is `present`. Any other
+// would take too long to build, and is left to `check`.
+pub fn Memory.learn(edit self, entry: Entry, present: read Page? = none) {
+  if not @known.lacks(entry) or @rejected.has(entry) { return }
+  is_misfit = if present is some(page) and page.number == entry.town() {
+    not entry.fits(page.puzzle)
+  } else {
+    entry.town() <= atlas.tour_size and not entry.fits(atlas.page(entry.town()).puzzle)
+  }
+
+  if is_misfit { @reject(entry) } else { @known.add(entry) }
+}
+
+// Forgets whatever is known of this town that doesn't fit it.
+pub fn Memory.check(edit self, page: Page) {
+  if @known.play(page.number) is some(play) { @check_entry(:play(play), page) }
+  if @known.best(page.number) is some(best) { @check_entry(:win(best), page) }
+}
+
+fn Memory.check_entry(edit self, entry: Entry, page: Page) {
+  if entry.fits(page.puzzle) { return }
+  @known.remove(entry)
+  @reject(entry)
+}
+
+fn Memory.reject(edit self, entry: Entry) {
+  @rejected.push(entry)
+  @has_met_damage = true
+}
