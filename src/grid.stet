@@ -1,4 +1,5 @@
 // Squares and directions. The top left square is (0, 0), and y grows down the screen.
+import json { Json }
 
 pub data Spot { x: Int, y: Int }
 
@@ -7,6 +8,14 @@ pub table Direction | letter: Char | arrow: Str {
   down              | 'D'          | "↓"
   left              | 'L'          | "←"
   right             | 'R'          | "→"
+}
+
+// Most of the saved progress is moves, so they're kept short.
+pub Direction is Json {
+  up as "U"
+  down as "D"
+  left as "L"
+  right as "R"
 }
 
 pub fn Spot.next(self, direction: Direction) -> Spot { @ahead(direction, 1) }

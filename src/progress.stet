@@ -1,5 +1,6 @@
 // What's remembered of each town. It holds moves and never positions, so that the only way back to
 // a position is to play the rules.
+import json { Json }
 import ./atlas { TownNumber }
 import ./game { Game }
 import ./grid { Direction }
@@ -56,6 +57,8 @@ pub data Stay { town: TownNumber, at: Moment }
 // One piece of progress, which is trusted or not as a whole.
 pub type Entry = play(Frozen<Play>) | win(Win) | stay(Stay)
 
+pub Entry is Json { is_saved = true }
+
 pub fn Entry.town(self) -> TownNumber {
   match self {
     :play(play) => play.town
@@ -84,6 +87,14 @@ pub fn Progress.new() -> Progress { Progress {} }
 pub fn Progress.play(self, town: TownNumber) -> Frozen<Play>? { @plays.value.get(town) }
 
 pub fn Progress.best(self, town: TownNumber) -> read Win? { @bests.value.get(town) }
+
+pub fn Progress.entries(self) -> List<Entry> {
+  var entries = List<Entry>()
+  for _, play in @plays.value { entries.push(:play(play)) }
+  for _, best in @bests.value { entries.push(:win(best)) }
+  if @last_stay is some(stay) { entries.push(:stay(stay)) }
+  entries
+}
 
 // The par of each town that has moves, restarts or a best. It's kept so that the town needn't be
 // built to be listed.
