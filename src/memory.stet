@@ -4,6 +4,8 @@ import ./progress { Attempt, Entry, Play, Progress, Stay, Win }
 
 pub type Memory {
   pub readonly known: Progress = Progress.new(),
+  // The part of that which was done in this game.
+  own: Progress = Progress.new(),
   // Saved entries that turned out not to fit their towns.
   pub readonly rejected: List<Entry> = [],
   // The time that a change is stamped with.
@@ -18,8 +20,13 @@ fn Memory.stamp_after(self, earlier: Moment?) -> Moment {
   if earlier is some(time) { max(@now, time + 1us) } else { @now }
 }
 
+fn Memory.note(edit self, entry: Entry) {
+  @known.add(entry)
+  @own.add(entry)
+}
+
 pub fn Memory.note_stay(edit self, town: TownNumber) {
-  @known.add(:stay(Stay { town, at: @stamp_after(@known.last_stay?.at) }))
+  @note(:stay(Stay { town, at: @stamp_after(@known.last_stay?.at) }))
 }
 
 pub fn Memory.note_play(
@@ -30,11 +37,11 @@ pub fn Memory.note_play(
 ) {
   (town, par) = (page.number, page.puzzle.solution.size)
   changed_at = @stamp_after(@known.play(town)?.changed_at)
-  @known.add(:play(Frozen.of(Play { town, par, abandoned, present, changed_at })))
+  @note(:play(Frozen.of(Play { town, par, abandoned, present, changed_at })))
   @note_stay(town)
 }
 
-pub fn Memory.note_win(edit self, take win: Win) { @known.add(:win(win)) }
+pub fn Memory.note_win(edit self, take win: Win) { @note(:win(win)) }
 
 // Takes in a saved entry. It's tried at once if its town is of the tour or is `present`. Any other
 // would take too long to build, and is left to `check`.
@@ -64,4 +71,16 @@ fn Memory.check_entry(edit self, entry: Entry, page: Page) {
 fn Memory.reject(edit self, entry: Entry) {
   @rejected.push(entry)
   @has_met_damage = true
+}
+
+// Returns what to save in place of these entries. What this game has only read is left out, since
+// another may have rejected it since, unless it's needed to mend a file that isn't whole.
+pub fn Memory.merged_with(self, saved: [Entry], is_whole: Bool) -> Progress {
+  var merged = Progress.new()
+  for entry in saved {
+    if not @rejected.has(entry) { merged.add(entry) }
+  }
+
+  for entry in (if is_whole { @own } else { @known }).entries() { merged.add(entry) }
+  merged
 }

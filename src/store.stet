@@ -1,0 +1,63 @@
+// The folder that progress is saved in, which several games may be using at once.
+import crc
+import io
+import settings
+import ./ledger { Contents }
+import ./memory { Memory }
+
+// Another game holds the lock only while it saves, unless it has been suspended.
+const time_for_lock = 2s
+
+// Returns none if there's no home folder.
+pub fn folder() -> Path? {
+  settings.path("HOME/.grit-sack") catch _ { none }
+}
+
+fn file_in(folder: Path) -> Path { "{folder}/progress" }
+
+// It takes no lock, since a save replaces the whole file at once.
+pub fn load(folder: Path) -> Contents {
+  saved = io.read(file_in(folder)) catch e {
+    return Contents { is_damaged: e.reason is not :missing | :not_folder }
+  }
+
+  ledger.decode(saved)
+}
+
+// This differs after any game has saved.
+pub fn stat(folder: Path) -> io.Stat? {
+  io.stat(file_in(folder)) catch _ { none }
+}
+
+// Adds this game's changes to what the file holds by now. Returns what it then holds, and whether
+// anything had to be put aside.
+pub fn save(folder: Path, memory: Memory) -> Contents {
+  if not io.exists(folder) { io.make_folders(folder) }
+  _lock = io.lock("{folder}/", time_for_lock)
+  var was_unreadable = false
+  saved: List<u8>? = io.read(file_in(folder)) catch e {
+    match e.reason {
+      :missing => {}
+      :denied | :is_folder | :not_file => {
+        io.rename_new(file_in(folder), "{folder}/unreadable-{Clock.now().micros()}")
+        was_unreadable = true
+      }
+      else => fail e
+    }
+
+    none
+  }
+
+  found = saved.map(bytes => ledger.decode(bytes)) else Contents {}
+  is_damaged = found.is_damaged or found.entries.any(entry => memory.rejected.has(entry))
+
+  // A copy is named by what's in it, so that trying again doesn't make another.
+  if is_damaged and saved is some(bytes) {
+    io.save("{folder}/damaged-{crc.crc64(0, bytes).hex(16)}", bytes)
+  }
+
+  merged = memory.merged_with(found.entries, is_whole: saved is not none and not found.is_damaged)
+  text = ledger.encode(merged)
+  if saved != text.bytes { io.save(file_in(folder), text) }
+  Contents { entries: merged.entries(), is_damaged: is_damaged or was_unreadable }
+}

@@ -1,0 +1,97 @@
+import sim
+import system { FakeDisk }
+import ./app { App }
+import ./atlas
+import ./helpers { win_of }
+import ./progress { Progress }
+
+with Fs, Disk, FileInfo, FileControl = FakeDisk.new()
+
+const home: Path = "home/.grit-sack"
+const file = "home/.grit-sack/progress"
+
+fn opened(town: atlas.TownNumber) -> App {
+  var memory = Memory.new()
+  for entry in load(home).entries { memory.learn(entry) }
+  App.resume(atlas.page(town), memory)
+}
+
+fn winner_of_town_1() -> App {
+  var game = opened(1)
+  game.step(:right)
+  game.step(:down)
+  game
+}
+
+fn loaded() -> Progress {
+  var all = Progress.new()
+  for entry in load(home).entries { all.add(entry) }
+  all
+}
+
+fn put_aside() -> List<List<u8>> { Fs.files.filter((path, _) => path != file).values() }
+
+test "what's saved is loaded, and at first there's nothing" {
+  expect load(home) == Contents {}
+  game = winner_of_town_1()
+  expect not save(home, game.memory).is_damaged
+  expect loaded() == game.memory.known and put_aside().is_empty()
+}
+
+test "a save keeps what another game has saved since, and the attempt that changed last" {
+  var early = opened(1), late = opened(1), elsewhere = opened(3)
+  early.step(:right)
+  early.step(:down)
+  late.memory.now = Moment.from_seconds(1)
+  late.step(:down)
+  elsewhere.step(:left)
+  for game in each([early, late, elsewhere], [elsewhere, late, early]) {
+    _ = save(home, game.memory)
+  }
+
+  expect opened(1).game == late.game and opened(3).game == elsewhere.game
+  expect loaded().best(1) == early.memory.known.best(1)
+}
+
+test "a damaged file is put aside once, and mended from what the game knows" {
+  _ = save(home, winner_of_town_1().memory)
+  game = opened(2)
+  Fs.files[file] = copy "rubbish".bytes
+  expect load(home).is_damaged and save(home, game.memory).is_damaged
+  expect not load(home).is_damaged and not save(home, game.memory).is_damaged
+  expect loaded() == game.memory.known and put_aside() == [copy "rubbish".bytes]
+}
+
+test "a file that can't be opened is moved aside" {
+  Fs.files["{file}/inside"] = [7]
+  game = winner_of_town_1()
+  expect load(home).is_damaged and save(home, game.memory).is_damaged
+  expect loaded() == game.memory.known and put_aside() == [[7]]
+}
+
+test "a false best is put aside, and a game that hasn't tried it doesn't bring it back" {
+  set_time_limit(120s)
+  var forged = Progress.new()
+  forged.add(win_of(18, "U"))
+  Fs.files[file] = ledger.encode(forged).into_bytes()
+  var winner = opened(18), bystander = opened(1)
+  for direction in copy winner.page.puzzle.solution { winner.step(direction) }
+  expect save(home, winner.memory).is_damaged and not save(home, bystander.memory).is_damaged
+  expect loaded().best(18) == winner.memory.known.best(18)
+  expect put_aside() == [ledger.encode(forged).into_bytes()]
+}
+
+test "whatever fails during a save, no progress and no damaged line is lost" {
+  _ = save(home, winner_of_town_1().memory)
+  damaged = concat(["rubbish\n", Fs.files[file]])
+  io.save(file_in(home), damaged)
+  var game = opened(3)
+  game.step(:left)
+  simulate(() => sim.with_crashes(() => {
+    _ = save(home, game.memory) catch _ {}
+  }))
+
+  Disk.restart(Sim.below(9))
+  expect loaded().best(1) is some(best) and best.has_star
+  expect Fs.files.values().has(damaged)
+}
