@@ -4,15 +4,19 @@
 import cli
 import io
 import screen_io { ScreenIo }
+import tasks
 import terminal
 import extra/term_ui as ui
 import ./app { App }
 import ./atlas { TownNumber }
+import ./memory { Memory }
+import ./saver { Saver }
+import ./store
 import ./view
 
 // Slide around an icy town, and grit a way to the bakery for every neighbor.
 data Options {
-  town: TownNumber = 1,  // the number of the town to start in
+  town: TownNumber?,  // the number of the town to start in, if not the one that you were last in
 }
 
 Options is cli.Cli { town as "TOWN" }
@@ -20,12 +24,36 @@ Options is cli.Cli { town as "TOWN" }
 // How long the program has to finish after a signal such as SIGTERM.
 const time_to_stop = 5s
 
-// Takes over the terminal, runs the view until it ends, and then puts the terminal back.
-fn run_on_screen(edit app: App) -> ui.Ending {
+// Runs the view until it ends, with the saver beside it.
+fn play(start: App, folder: Path?) -> (App, ui.Ending) {
+  with Saver = saver.Desk.new() {
+    (_, played) = tasks.race(
+      () => saver.run(folder),
+      () => {
+        var app = copy start
+        options = ui.Options { redraw_on: saver.news }
+        ending = ui.run(
+          edit app,
+          options,
+          (edit draft, edit provider) => with ui.View = edit provider {
+            saver.around(edit draft, (edit current) => view.show(edit current))
+          },
+        )
+
+        (app, ending)
+      },
+    )
+
+    played
+  }
+}
+
+// Takes over the terminal, runs the game until it ends, and then puts the terminal back.
+fn run_on_screen(edit app: App, folder: Path?) -> ui.Ending {
   (ending, received) = terminal.full_screen(time_to_stop, screen => with ScreenIo = screen.io() {
-    ui.run(edit app, (edit draft, edit provider) => with ui.View = edit provider {
-      view.show(edit draft)
-    })
+    (played, how) = play(app, folder)
+    app = played
+    how
   })
 
   // If a signal stopped the program, it exits by that signal once main has returned.
@@ -33,11 +61,25 @@ fn run_on_screen(edit app: App) -> ui.Ending {
   ending
 }
 
-fn main() -> u8 {
+fn start(town: TownNumber?, folder: Path?) -> App {
+  var memory = Memory.new()
+  memory.now = Clock.now()
+  if folder is some(path) { memory.learn_all(store.load(path)) }
+  App.resume(atlas.page(town else memory.known.last_stay?.town else 1), memory)
+}
+
+pub fn main() -> u8 {
   options = cli.read<Options>("grit-sack") catch e { return cli.report(e) }
-  var app = App.new(atlas.page(options.town))
-  ending = run_on_screen(edit app) catch e {
+  folder = store.folder()
+  var app = start(options.town, folder)
+  ending = run_on_screen(edit app, folder) catch e {
     return io.report(1, "grit-sack: can't use the terminal: {e}")
+  }
+
+  // Another game may have been played since this one's last move.
+  if ending is :quit { app.memory.note_stay(app.page.number) }
+  if saver.try_save(folder, app.memory) is none and not app.memory.is_unsaved {
+    Log.line("grit-sack: the latest progress couldn't be saved")
   }
 
   if app.page.number > 1 {

@@ -1,5 +1,6 @@
 // What one running game knows of the player's progress, from its own play and from what was saved.
 import ./atlas { Page, TownNumber }
+import ./ledger { Contents }
 import ./progress { Attempt, Entry, Play, Progress, Stay, Win }
 
 pub type Memory {
@@ -8,9 +9,12 @@ pub type Memory {
   own: Progress = Progress.new(),
   // Saved entries that turned out not to fit their towns.
   pub readonly rejected: List<Entry> = [],
+  // This rises with each change to those three, so that the saver needn't compare them.
+  pub readonly version: Int = 0,
   // The time that a change is stamped with.
   pub now: Moment = Moment.epoch(),
   pub has_met_damage: Bool = false,
+  pub is_unsaved: Bool = false,
 }
 
 pub fn Memory.new() -> Memory { Memory {} }
@@ -23,6 +27,7 @@ fn Memory.stamp_after(self, earlier: Moment?) -> Moment {
 fn Memory.note(edit self, entry: Entry) {
   @known.add(entry)
   @own.add(entry)
+  @version += 1
 }
 
 pub fn Memory.note_stay(edit self, town: TownNumber) {
@@ -53,7 +58,14 @@ pub fn Memory.learn(edit self, entry: Entry, present: read Page? = none) {
     entry.town() <= atlas.tour_size and not entry.fits(atlas.page(entry.town()).puzzle)
   }
 
-  if is_misfit { @reject(entry) } else { @known.add(entry) }
+  if is_misfit { return @reject(entry) }
+  @known.add(entry)
+  @version += 1
+}
+
+pub fn Memory.learn_all(edit self, saved: Contents, present: read Page? = none) {
+  if saved.is_damaged { @has_met_damage = true }
+  for entry in saved.entries { @learn(entry, present) }
 }
 
 // Forgets whatever is known of this town that doesn't fit it.
@@ -70,6 +82,7 @@ fn Memory.check_entry(edit self, entry: Entry, page: Page) {
 
 fn Memory.reject(edit self, entry: Entry) {
   @rejected.push(entry)
+  @version += 1
   @has_met_damage = true
 }
 

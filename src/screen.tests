@@ -81,7 +81,7 @@ fn read_square(spot: Spot, top: [Char], bottom: [Char]) -> Square {
 
 // The board is the first block of cells that have a background. A screen with no line of keys, such
 // as the help, is read only as text.
-fn read_screen(frame: Frame) -> Screen {
+pub fn read_screen(frame: Frame) -> Screen {
   text = frame.text()
   lines = text.lines().map(line => line.char_list() + List.filled(frame.columns, ' '))
   painted = frame.runs().map(runs => {

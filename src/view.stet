@@ -77,7 +77,10 @@ fn message_rows(app: App, columns: Size) -> Size {
 
 // What's wrong with the saved progress, or nothing.
 fn warning(app: App) -> Text {
-  if app.memory.has_met_damage { "Some saved progress couldn't be read." } else { "" }
+  var sentences = List<Text>()
+  if app.memory.has_met_damage { sentences.push("Some saved progress couldn't be read.") }
+  if app.memory.is_unsaved { sentences.push("Progress isn't being saved.") }
+  sentences.join(" ")
 }
 
 fn warning_rows(app: App, columns: Size) -> Size {

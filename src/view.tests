@@ -183,10 +183,12 @@ test "nor does a warning about the saved progress" {
   set_time_limit(120s)
   var player = Player(atlas.page(each(1, 2, 3, 13, 16, 19)), (120, 40))
   player.state.memory.has_met_damage = true
+  player.state.memory.is_unsaved = true
   expect_whole_in_small_windows(edit player)
   player.session.resize((80, 24))
   expect player.look().text.contains("BREAD")
-  expect player.play(each("", "m")).text.contains("Some saved progress couldn't be read.")
+  expect player.play(each("", "m")).text
+    .contains("Some saved progress couldn't be read. Progress isn't being saved.")
 }
 
 fn expect_whole_in_small_windows(edit player: Player) {

@@ -16,6 +16,8 @@ pub fn Session.new(town: Int? = none) -> Session {
     rows: 24,
     columns: 80,
     input_permit: exec.any_input(),
+    // Each script starts in an empty folder, which keeps it away from a real player's progress.
+    settings: [exec.EnvVar { name: "HOME", value: "." }],
   }
 
   command: exec.Command = if town is some(number) { "{program} {number}" } else { "{program}" }

@@ -1,0 +1,188 @@
+// These tests run whole games, one after another or at once, on a simulated machine that starts
+// with an empty home folder.
+import unix
+import extra/tui
+import server/scenarios { HostProcess, start_command, wait, write_file }
+import ./helpers { at }
+import ./main
+import ./screen { Screen }
+
+fn at_home(story: fn()) {
+  scenarios.run(
+    main.main,
+    autostart: false,
+    settings: ["HOME=home"],
+    files: [("home/.profile", "")],
+    story,
+  )
+}
+
+fn screen_of(game: HostProcess) -> Screen {
+  var pane = tui.Pane.new(80, 24, 0)
+  _ = pane.push(game.terminal_output().bytes)
+  screen.read_screen(pane.frame(0))
+}
+
+// Types the keys, and returns the screen once everyone has had time to stop.
+fn press(game: HostProcess, keys: Str) -> Screen {
+  game.type_text(keys)
+  wait(3s)
+  screen_of(game)
+}
+
+fn open(town: Str = "") -> HostProcess {
+  game = start_command(town, has_terminal: true)
+  wait(1s)
+  game
+}
+
+// The keys come together with the q, so only the save at the end can keep them.
+fn quit(game: HostProcess, keys: Str = "") {
+  game.type_text("{keys}q")
+  expect game.wait_for_exit(5s) == 0
+}
+
+fn Screen.has_moves(self, town: Int, moves: Int) -> Bool {
+  @text.contains("Town {town}:") and @text.contains("Moves: {moves} (")
+}
+
+test "it starts again in the last town, as it was left" with scenarios {
+  at_home(() => {
+    first = open("4")
+    left = press(first, "wawssdwnp")
+    expect left.has_moves(4, 7)
+      and left.sidebar.has("Scoops: 1")
+      and left.caretakers() == [at(1, 0)]
+    quit(first)
+
+    game = open()
+    expect screen_of(game).rows == left.rows and screen_of(game).sidebar == left.sidebar
+    expect press(game, "t").message.contains("Undo 1 move ")
+    expect press(game, "u").has_moves(4, 6) and screen_of(game).sidebar.has("Scoops: 2")
+    quit(game)
+  })
+}
+
+test "restarts can be undone after starting again" with scenarios {
+  at_home(() => {
+    quit(open("4"), "warar")
+    game = open()
+    expect screen_of(game).has_moves(4, 0) and screen_of(game).sidebar.has("Scoops: 4")
+    for moves in [1, 0, 2, 1, 0] { expect press(game, "u").has_moves(4, moves) }
+    expect press(game, "u").message == "There's nothing to undo."
+    quit(game)
+  })
+}
+
+test "the first game is in town 1, and its best outlasts it" with scenarios {
+  at_home(() => {
+    first = open()
+    expect press(first, "swds").best() == "4" and press(first, "rds").best() == "2 ★"
+    expect press(first, "rssddd").best() == "2 ★" and press(first, "u").best() == "2 ★"
+    quit(first)
+
+    game = open()
+    expect screen_of(game).has_moves(1, 4) and screen_of(game).best() == "2 ★"
+    quit(game)
+  })
+}
+
+test "quitting doesn't wipe out a tip" with scenarios {
+  at_home(() => {
+    quit(open("3"), each("tau", "t"))
+    game = open()
+    expect press(game, "awds").best() == "4"
+      and screen_of(game).message.contains("not a step wasted")
+    expect press(game, "ruus").best() == "4" and screen_of(game).message.starts_with("Warm bread")
+    expect press(game, "rawds").best() == "4 ★"
+    quit(game)
+  })
+}
+
+test "the list has what earlier games did" with scenarios {
+  set_time_limit(120s)
+  at_home(() => {
+    quit(open("1"), "ds\rw")
+    game = open("40")
+    shown = press(game, "wnm")
+    expect shown.text.contains("Won: 1  Stars: 1") and shown.listed().size == 18
+    expect shown.listed()[..3]
+      == ["1 Frost Lane par 2 best 2 ★", "2 Two Porches par 6 started", "3 Run-Up Rise par 4 new"]
+    expect shown.listed()[16..] == ["40 Holly Terrace par 11 started", "> 41 Sleet Bank par 11 new"]
+    expect press(game, "ru\x1b[A\r").has_moves(40, 1) and screen_of(game).sidebar.has("Scoops: 7")
+    expect press(game, "m").listed().size == 17
+    quit(game)
+  })
+}
+
+test "what was done a second ago survives a kill, a closed terminal or Ctrl-C" with scenarios {
+  at_home(() => {
+    first = open("2")
+    first.type_text("naw")
+    wait(1s)
+    match each<unix.SignalKind?>(:kill, :hup, :term, none) {
+      some(signal) => first.signal(signal)
+      none => first.type_text("\x03")
+    }
+
+    expect first.wait_for_exit(5s) is not none
+    game = open()
+    expect screen_of(game).has_moves(3, 2)
+    quit(game)
+  })
+}
+
+const unread = "Some saved progress couldn't be read."
+const unsaved = "Progress isn't being saved."
+
+test "rubbish is put aside, and the game says so just once" with scenarios {
+  at_home(() => {
+    quit(open("1"), "ds")
+    write_file("home/.grit-sack/progress", "rubbish")
+    second = open()
+    shown = screen_of(second)
+    expect shown.has_moves(1, 0) and shown.best() is none and shown.text.contains(unread)
+    quit(second, "ds")
+
+    game = open()
+    expect screen_of(game).best() == "2 ★" and not screen_of(game).text.contains(unread)
+    expect scenarios.count_files_containing("rubbish") == 1
+    quit(game)
+  })
+}
+
+test "if nothing can be saved, the game says so, and remembers until I quit" with scenarios {
+  at_home(() => {
+    write_file("home/.grit-sack", "mine")
+    game = open("1")
+    shown = press(game, "ds")
+    expect shown.message.starts_with("Warm bread") and shown.text.contains(unsaved)
+    expect not shown.text.contains(unread)
+    expect press(game, "\rp").message.starts_with("Warm bread") and screen_of(game).best() == "2 ★"
+    quit(game)
+    expect scenarios.read_file("home/.grit-sack") == "mine"
+  })
+}
+
+test "it catches up, and stops saying so, once it can save again" with scenarios {
+  at_home(() => {
+    first = open("1")
+    scenarios.set_disk_fault(:full)
+    expect press(first, "dsn").text.contains(unsaved)
+    scenarios.set_disk_fault(:ok)
+    expect not press(first, "").text.contains(unsaved)
+    first.signal(:kill)
+
+    game = open()
+    expect screen_of(game).has_moves(2, 0) and press(game, "p").best() == "2 ★"
+    quit(game)
+  })
+}
+
+test "with no home folder, nothing is saved" with scenarios {
+  scenarios.run(main.main, autostart: false, () => {
+    game = open()
+    expect press(game, "ds").text.contains(unsaved)
+    quit(game)
+  })
+}
