@@ -186,3 +186,86 @@ test "with no home folder, nothing is saved" with scenarios {
     quit(game)
   })
 }
+
+test "two games keep each other's progress, even if one is killed" with scenarios {
+  at_home(() => {
+    (first, second) = (open("1"), open("3"))
+    first.type_text("ds")
+    second.type_text("aw")
+    wait(2s)
+    first.signal(:kill)
+    quit(second)
+
+    game = open("1")
+    expect screen_of(game).message.starts_with("Warm bread") and screen_of(game).best() == "2 ★"
+    expect press(game, "nn").has_moves(3, 2)
+    quit(game)
+  })
+}
+
+test "if both play one town, the attempt that changed last is kept, whoever quits last"
+    with scenarios {
+  at_home(() => {
+    (early, late) = (open("1"), open("1"))
+    _ = press(early, "ds")
+    expect press(late, "s").has_moves(1, 1) and screen_of(late).best() == "2 ★"
+    expect screen_of(early).has_moves(1, 2)
+    for closing in each([early, late], [late, early]) { quit(closing, "m\rnp") }
+
+    game = open()
+    expect screen_of(game).has_moves(1, 1) and screen_of(game).best() == "2 ★"
+    quit(game)
+  })
+}
+
+test "a game finds a town as another left it, and the last to be quit gives the last town"
+    with scenarios {
+  at_home(() => {
+    (first, second) = (open("2"), open("3"))
+    _ = press(second, "aw")
+    expect press(first, "n").has_moves(3, 2) and press(first, "n").has_moves(4, 0)
+    quit(first)
+    quit(second)
+
+    game = open()
+    expect screen_of(game).has_moves(3, 2)
+    quit(game)
+  })
+}
+
+test "three games that save at the same moment lose nothing" with scenarios {
+  set_time_limit(120s)
+  at_home(() => {
+    games = [open("1"), open("2"), open("3")]
+    simulate(only: [], () => {
+      for index, game in games { game.type_text(["dsq", "wq", "awdsq"][index]) }
+      for game in games { expect game.wait_for_exit(1m) == 0 }
+    })
+
+    game = open("1")
+    expect press(game, "m").listed()[..3] == [
+      "> 1 Frost Lane par 2 best 2 ★",
+      "2 Two Porches par 6 started",
+      "3 Run-Up Rise par 4 best 4 ★",
+    ]
+    quit(game)
+  })
+}
+
+test "a kill, a power cut or a failing disk during a save damages nothing" with scenarios {
+  set_time_limit(120s)
+  at_home(() => {
+    quit(open("1"), "dsn")
+    second = open()
+    simulate(() => {
+      second.type_text("w")
+      wait(1s)
+    })
+
+    second.signal(:kill)
+    game = open()
+    expect screen_of(game).has_moves(2, 0) or screen_of(game).has_moves(2, 1)
+    expect press(game, "p").best() == "2 ★" and not screen_of(game).text.contains(unread)
+    quit(game)
+  })
+}
