@@ -77,7 +77,17 @@ pub fn App.resume(take page: Page, take memory: Memory) -> App {
   play = memory.known.play(page.number) else return App.new(page, memory)
   (abandoned, played) = play.value.replay(page.puzzle) else panic("it was just checked")
   is_tipped = play.present.is_tipped
-  App { page, is_tipped, abandoned, neighbors: neighbors.settled(played), game: played, memory }
+  var resumed = App {
+    page,
+    is_tipped,
+    abandoned,
+    neighbors: neighbors.settled(played),
+    game: played,
+    memory,
+  }
+
+  resumed.score_any_win()
+  resumed
 }
 
 // Call this after each change to the attempt, and at no other time, or it could replace a later
@@ -88,9 +98,12 @@ fn App.remember(edit self) {
     @abandoned.map(it => Attempt { moves: it.game.moves, is_tipped: it.is_tipped }),
     Attempt { moves: @game.moves, is_tipped: @is_tipped },
   )
+  @score_any_win()
 }
 
-fn App.score_win(edit self) {
+// A win that's come back to counts again, which mends a best that was lost to damage.
+fn App.score_any_win(edit self) {
+  if not @game.is_won() { return }
   par = @page.puzzle.solution.size
   has_star = @game.moves.size <= par and not @is_tipped
   @memory.note_win(Win { town: @page.number, par, moves: @game.moves, has_star })
@@ -139,7 +152,6 @@ pub fn App.step(edit self, direction: Direction) {
     @glide = before.squares_entered(@game.puzzle.town, direction)
     @tip = none
     @remember()
-    if @game.is_won() { @score_win() }
   }
 
   @notice = if slide.stopper is :steepness {

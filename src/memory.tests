@@ -39,6 +39,12 @@ test "a best that isn't a real win is dropped, and the attempt is kept" {
   expect player.play("mp").best() is none and player.look().sidebar.has("Moves: 1 (par 2)")
 }
 
+test "a win that's come back to gives back a best that was lost" {
+  (attempts, keys) = each(("RD", ""), ("RD/", "u"))
+  var player = player_in(1, [play_of(1, attempts)])
+  expect player.play(keys).best() == "2 ★"
+}
+
 test "a later town's entries are tried when I go there, and aren't taken in again" {
   set_time_limit(120s)
   saved = [win_of(17, "U"), play_of(17, "U".repeat(20))]
