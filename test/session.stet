@@ -48,3 +48,8 @@ pub fn Session.quit(self) {
   while tasks.limit_waits(10s, () => terminal.next()) is not none {}
   if not exec.wait_for_end(@child) is :exited(0) { panic("it didn't end cleanly") }
 }
+
+pub fn Session.kill(self) {
+  if Exec.signal(@child, :kill, false) is not :done { panic("it couldn't be killed") }
+  if exec.wait_for_end(@child) is not :killed(_) { panic("it had already ended") }
+}

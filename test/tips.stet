@@ -1,22 +1,6 @@
 // Times the built program's tips, which tests can't do, since their time is simulated.
 import ./session { Session }
-
-// These walks stop on every square that they can between spills, so that dozens of their positions
-// are too large to search. They're among the slowest that were found in the first 600 towns. The
-// second has more than a tip may search in all.
-const walk_in_346 = "dwwssssawaaddswdwsadaaddwwwdassssawaadddwadssadwwwwdwsassssawaadddwadwwdwawa"
-  + "dsswwadsdsassssawaadddwadwwwwwaaddsssssssawaadddwadwwdwasswwwadsssssssawdwww"
-  + "wwwaaddssssssaaawsddsdwwwwwwwaaddsdsassadwwwwwadsssssaadasswwddwwwwwaaddsdsa"
-  + "ssssawaadddwwwwwdsassssdawwwwwwwaaddsdsassaasswddswwssdwwwwwwwaaddsdsassaass"
-  + "wddsddawwwwdwsasaswdwdwsasswadssaaawsdddwwwwwwssssssswwaasddsddawaadaawddssa"
-  + "wwdwdwawdsawwwasasawdasdwdsddsassssawwasawdwadwdsassdssawasdwaaswassd"
-
-const walk_in_466 = "dwaasadwddsddwaddsswwasaawsddwdasaawaasadwddsddswwaddsswwasaawaasadwddsadwaa"
-  + "sadaswdwddsadddwaddsswwasswaawaasasdawdwddsdawsadddwwssswaawaasasdawdwddsadd"
-  + "dwaddsswwasawsawaasasdawdwdddwdwssswwdsswaasawsdwdwdwssswawsdwdsswaaaaasasda"
-  + "wdwddsadwaasasdawdwdddsdwsdwwsasdwsswwasswaawdaaaaswddddwwssasawaasasdawdwdd"
-  + "sadddwsdwwsdsswwasswwaswwsdsswaawaaasadswwasswddwaddsdwdwswwassdwwdsawdawdaa"
-  + "ssdwsdawawaawdssasd"
+import ./walks
 
 // It's about two seconds, with room for a slow or busy machine. Searching each position afresh
 // takes more than ten.
@@ -46,6 +30,6 @@ fn check_held_key() {
 
 fn main() {
   check_held_key()
-  check_long_game(346, walk_in_346, "no way to win from here. Undo 422 moves")
-  check_long_game(466, walk_in_466, "no way to win from here. Undo 399 moves")
+  check_long_game(346, walks.in_346, "no way to win from here. Undo 422 moves")
+  check_long_game(466, walks.in_466, "no way to win from here. Undo 399 moves")
 }

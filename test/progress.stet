@@ -1,0 +1,55 @@
+// Checks what only the built program shows of saving: real threads, a real kill and real time.
+import io
+import tasks
+import /src/atlas
+import /src/grid { Direction }
+import /src/ledger
+import /src/progress { Attempt, Play, Progress, Win }
+import ./session { Session }
+import ./walks
+
+// The tip keeps the game busy for about two seconds, and mustn't keep the moves from being saved.
+fn check_kill_during_tip() {
+  var game = Session(466)
+  game.send(walks.in_466[..walks.in_466.size - 1])
+  game.wait_for("Moves: {walks.in_466.size - 1} ")
+  game.send(walks.in_466.last_bytes(1) + "t")
+  _ = tasks.sleep(1s)
+  game.kill()
+
+  game = Session()
+  game.wait_for("Moves: {walks.in_466.size} ")
+  game.quit()
+}
+
+// Each of 200 later towns has a best and 50 restarts. They aren't opened, so the moves needn't fit.
+fn save_many_towns() {
+  var played = Progress.new()
+  attempt = Attempt { moves: List.filled(20, Direction.up) }
+  for town in atlas.tour_size + 1..=atlas.tour_size + 200 {
+    abandoned = List.filled(50, attempt)
+    played.add(:play(Frozen.of(Play { town, par: 20, abandoned, changed_at: Clock.now() })))
+    played.add(:win(Win { town, par: 20, moves: attempt.moves, has_star: true }))
+  }
+
+  io.save(".grit-sack/progress", ledger.encode(played))
+}
+
+// This takes a few hundredths of a second. Building the towns would take more than ten seconds.
+const max_time_to_list = 1s
+
+fn check_many_towns() {
+  save_many_towns()
+  start = Clock.monotonic()
+  var game = Session(1)
+  game.send("dsm")
+  game.wait_for("Won: 201  Stars: 201")
+  time = Clock.monotonic() - start
+  if time > max_time_to_list { panic("it took {time} to start and list 200 towns") }
+  game.quit()
+}
+
+fn main() {
+  check_kill_during_tip()
+  check_many_towns()
+}
