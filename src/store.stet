@@ -1,5 +1,6 @@
 // The folder that progress is saved in, which several games may be using at once.
 import crc
+import file_details
 import io
 import settings
 import ./ledger { Contents }
@@ -15,9 +16,18 @@ pub fn folder() -> Path? {
 
 fn file_in(folder: Path) -> Path { "{folder}/progress" }
 
+fn read_file(folder: Path) -> List<u8> {
+  // Reading a named pipe would wait for ever.
+  if stat(folder) is some(found) and found.kind is not :file {
+    fail io.error(file_in(folder), :not_file)
+  }
+
+  io.read(file_in(folder))
+}
+
 // It takes no lock, since a save replaces the whole file at once.
 pub fn load(folder: Path) -> Contents {
-  saved = io.read(file_in(folder)) catch e {
+  saved = read_file(folder) catch e {
     return Contents { is_damaged: e.reason is not :missing | :not_folder }
   }
 
@@ -32,13 +42,16 @@ pub fn stat(folder: Path) -> io.Stat? {
 // Adds this game's changes to what the file holds by now. Returns what it then holds, and whether
 // anything had to be put aside.
 pub fn save(folder: Path, memory: Memory) -> Contents {
-  if not io.exists(folder) { io.make_folders(folder) }
+  if not io.exists(folder) {
+    file_details.make_folder(folder, 0o777) catch io.Error { reason: :exists, .. } {}
+  }
+
   _lock = io.lock("{folder}/", time_for_lock)
   var was_unreadable = false
-  saved: List<u8>? = io.read(file_in(folder)) catch e {
+  saved: List<u8>? = read_file(folder) catch e {
     match e.reason {
       :missing => {}
-      :denied | :is_folder | :not_file => {
+      :denied | :not_file => {
         io.rename_new(file_in(folder), "{folder}/unreadable-{Clock.now().micros()}")
         was_unreadable = true
       }

@@ -5,7 +5,13 @@ import ./atlas
 import ./helpers { win_of }
 import ./progress { Progress }
 
-with Fs, Disk, FileInfo, FileControl = FakeDisk.new()
+fn disk_with_home() -> FakeDisk {
+  var disk = FakeDisk.new()
+  disk.folders["home"] = true
+  disk
+}
+
+with Fs, Disk, FileInfo, FileControl = disk_with_home()
 
 const home: Path = "home/.grit-sack"
 const file = "home/.grit-sack/progress"
@@ -36,6 +42,11 @@ test "what's saved is loaded, and at first there's nothing" {
   game = winner_of_town_1()
   expect not save(home, game.memory).is_damaged
   expect loaded() == game.memory.known and put_aside().is_empty()
+}
+
+test "a home folder that's missing isn't made" {
+  expect save("nowhere/.grit-sack", opened(1).memory) fails io.Error { reason: :missing, .. }
+  expect not io.exists("nowhere")
 }
 
 test "a save keeps what another game has saved since, and the attempt that changed last" {
