@@ -34,6 +34,7 @@ pub type App {
   claim every attempt in @abandoned {
     attempt.game.puzzle == @page.puzzle and not attempt.game.past.is_empty()
   }
+  claim @game.stops_at_win() and every attempt in @abandoned { attempt.game.stops_at_win() }
   claim @glide.is_empty() or not @game.past.is_empty()
 
   // A tip that's given again is never out of date.
@@ -133,6 +134,8 @@ pub fn App.shown_caretaker(self) -> Spot { @glide.first() else @game.position.ca
 pub fn App.is_gliding(self) -> Bool { not @glide.is_empty() }
 
 pub fn App.step(edit self, direction: Direction) {
+  claim @memory.known.keeps_scores_of(old @memory.known)
+
   // After a win she can't slide. Before it, a key makes just the move that the rules give.
   claim if (old @game).is_won() {
     self == old self
@@ -185,6 +188,8 @@ pub fn App.walk_neighbors(edit self) {
 
 // Takes back the last move, or else the restart that began this attempt.
 pub fn App.undo(edit self) {
+  claim @memory.known.keeps_scores_of(old @memory.known)
+
   claim if not (old @game).past.is_empty() {
     @game.past + [@game.position] == (old @game).past and @abandoned == old @abandoned
   } else if not (old @abandoned).is_empty() {
@@ -209,6 +214,8 @@ pub fn App.undo(edit self) {
 }
 
 pub fn App.restart(edit self) {
+  claim @memory.known.keeps_scores_of(old @memory.known)
+
   claim @page == old @page and @game.past.is_empty() and not @is_gliding()
 
   // No attempt is lost, and a restart with no moves made is no step for undo.
@@ -245,6 +252,8 @@ pub fn undo_restores_attempt(app: App, is_pressed_twice: Bool) -> Bool {
 }
 
 pub fn App.give_hint(edit self) {
+  claim @memory.known.keeps_scores_of(old @memory.known)
+
   claim @game == old @game and @abandoned == old @abandoned
 
   if @game.is_won() { return }

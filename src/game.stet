@@ -42,6 +42,14 @@ spec fn is_sound(town: Town, position: Position) -> Bool {
   }
 }
 
+pub spec fn Game.stops_at_win(self) -> Bool {
+  every earlier in @past { not footpaths.is_won(@puzzle.town, earlier) }
+}
+
+pub spec fn Game.is_played_by(self, puzzle: Puzzle, moves: [Direction]) -> Bool {
+  @puzzle == puzzle and @moves == moves and @stops_at_win()
+}
+
 pub fn Game.new(take puzzle: Puzzle) -> Game {
   claim result.puzzle == puzzle and result.past.is_empty()
 
@@ -51,10 +59,23 @@ pub fn Game.new(take puzzle: Puzzle) -> Game {
 // Plays these moves from the start. Returns none if one of them can't be made, or comes after a
 // win.
 pub fn Game.replay(take puzzle: Puzzle, moves: [Direction]) -> Game? {
-  claim if result is some(played) { played.puzzle == old puzzle and played.moves == moves }
+  claim if result is some(played) { played.is_played_by(old puzzle, moves) }
 
-  var played = Game.new(puzzle)
-  for direction in moves {
+  // A game's moves give back that very game, with all that undo can reach.
+  claim every original: Game {
+    if original.is_played_by(old puzzle, moves) { result == original }
+  }
+
+  var played = Game.new(copy puzzle)
+  for done, direction in moves {
+    invariant played.is_played_by(puzzle, moves[..done])
+    invariant every original: Game {
+      if original.is_played_by(puzzle, moves) {
+        played.past == original.past[..done]
+          and played.position == (original.past.get(done) else original.position)
+      }
+    }
+
     if played.is_won() or not played.step(direction) { return none }
   }
 

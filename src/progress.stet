@@ -82,6 +82,19 @@ pub type Progress {
   pub readonly last_stay: Stay? = none,
 }
 
+pub spec fn Win.is_as_good_as(self, other: Win) -> Bool {
+  @moves.size <= other.moves.size and (@has_star or not other.has_star)
+}
+
+// Whether no best is gone or worse, and no star is gone.
+pub spec fn Progress.keeps_scores_of(self, before: Progress) -> Bool {
+  every town: TownNumber {
+    if before.best(town) is some(earlier) {
+      @best(town) is some(best) and best.is_as_good_as(earlier)
+    }
+  }
+}
+
 pub fn Progress.new() -> Progress { Progress {} }
 
 pub fn Progress.play(self, town: TownNumber) -> Frozen<Play>? { @plays.value.get(town) }
@@ -119,6 +132,26 @@ pub fn Progress.lacks(self, entry: Entry) -> Bool {
 
 // Keeps the later attempt and the better win, so entries may come in any order, and more than once.
 pub fn Progress.add(edit self, entry: Entry) {
+  claim @keeps_scores_of(old self)
+
+  // A win counts, and no other entry touches a best.
+  claim if entry is :win(win) { @best(win.town) is some(best) and best.is_as_good_as(win) }
+  claim every town: TownNumber {
+    @best(town) == (old self).best(town) or (entry is :win(win) and win.town == town)
+  }
+
+  // An attempt is replaced just by a later one in its own town.
+  claim every town: TownNumber {
+    @play(town)
+      == if entry is :play(play)
+          and play.town == town
+          and not ((old self).play(town) is some(known) and known.changed_at >= play.changed_at) {
+            play
+          } else {
+            (old self).play(town)
+          }
+  }
+
   if not @lacks(entry) { return }
   match entry {
     :play(play) => @plays.edit_value(plays => plays[play.town] = play)

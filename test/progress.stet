@@ -29,7 +29,7 @@ fn save_many_towns() {
   for town in atlas.tour_size + 1..=atlas.tour_size + 200 {
     abandoned = List.filled(50, attempt)
     played.add(:play(Frozen.of(Play { town, par: 20, abandoned, changed_at: Clock.now() })))
-    played.add(:win(Win { town, par: 20, moves: attempt.moves, has_star: true }))
+    played.add(:win(Win { town, par: 20, moves: copy attempt.moves, has_star: true }))
   }
 
   io.save(".grit-sack/progress", ledger.encode(played))
