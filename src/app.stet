@@ -3,6 +3,7 @@ import ./atlas { Page, TownNumber }
 import ./game { Game }
 import ./grid { Direction, Spot }
 import ./hint { Hint }
+import ./ledger { Contents }
 import ./memory { Memory }
 import ./neighbors { Neighbor }
 import ./position { Position }
@@ -28,7 +29,7 @@ pub type App {
   pub is_help_open: Bool = false,
   // The list of towns, while it's open.
   pub roster: Roster? = none,
-  pub memory: Memory,
+  pub readonly memory: Memory,
 }
   claim @game.puzzle == @page.puzzle
   claim every attempt in @abandoned {
@@ -36,6 +37,9 @@ pub type App {
   }
   claim @game.stops_at_win() and every attempt in @abandoned { attempt.game.stops_at_win() }
   claim @glide.is_empty() or not @game.past.is_empty()
+
+  // The best that's shown is the length of a real win, whatever was saved.
+  claim @memory.has_real_best(@page)
 
   // A tip that's given again is never out of date.
   claim if @tip is some(known) { not @game.is_won() and known == hint.for_game(@game) }
@@ -64,6 +68,7 @@ pub proof fn nobody_is_shown_on_ice(app: App) {
 
 // Begins a town afresh, whatever is remembered of it.
 pub fn App.new(take page: Page, take memory: Memory = Memory.new()) -> App {
+  proved require memory.has_real_best(page)
   claim result.page == page and result.game.past.is_empty() and not result.is_gliding()
   claim result.abandoned.is_empty()
 
@@ -71,8 +76,38 @@ pub fn App.new(take page: Page, take memory: Memory = Memory.new()) -> App {
   App { page, neighbors: neighbors.settled(fresh), game: fresh, memory }
 }
 
+// Whether this town's attempt, its restarts and their tips are all in a memory.
+spec fn App.is_remembered_by(self, memory: Memory) -> Bool {
+  memory.known.play(@page.number) is some(play)
+    and play.present.describes(@page.puzzle, @game, @is_tipped)
+    and play.value.describes_restarts(@page.puzzle, @abandoned)
+}
+
+spec fn App.has_attempt_of(self, other: App) -> Bool {
+  @game == other.game and @is_tipped == other.is_tipped and @abandoned == other.abandoned
+}
+
+// What every key in a town has to do: remember any change to the attempt, leave the other towns'
+// attempts alone, and keep every score.
+spec fn App.follows(self, before: App) -> Bool {
+  @memory.known.keeps_scores_of(before.memory.known)
+    and (@is_remembered_by(@memory) or (@has_attempt_of(before) and @memory == before.memory))
+    and every town: TownNumber {
+      town == @page.number or @memory.known.play(town) == before.memory.known.play(town)
+    }
+}
+
 // Comes back to a town as it was left, with everyone at rest.
 pub fn App.resume(take page: Page, take memory: Memory) -> App {
+  claim result.page == old page and not result.is_gliding()
+  claim every left: App {
+    if left.page == old page and left.is_remembered_by(old memory) { result.has_attempt_of(left) }
+  }
+
+  claim if (old memory).has_real_best(old page) {
+    result.memory.known.keeps_scores_of((old memory).known)
+  }
+
   memory.check(page)
   memory.note_stay(page.number)
   play = memory.known.play(page.number) else return App.new(page, memory)
@@ -94,6 +129,9 @@ pub fn App.resume(take page: Page, take memory: Memory) -> App {
 // Call this after each change to the attempt, and at no other time, or it could replace a later
 // attempt from another game.
 fn App.remember(edit self) {
+  claim @is_remembered_by(@memory) and @follows(old self)
+  claim identical(self, App { ..old self, memory: @memory })
+
   @memory.note_play(
     @page,
     @abandoned.map(it => Attempt { moves: it.game.moves, is_tipped: it.is_tipped }),
@@ -109,6 +147,17 @@ fn App.score_any_win(edit self) {
   has_star = @game.moves.size <= par and not @is_tipped
   @memory.note_win(Win { town: @page.number, par, moves: @game.moves, has_star })
 }
+
+// Takes in what the saver has found, and the time.
+pub fn App.hear(edit self, found: Contents, is_unsaved: Bool, now: Moment) {
+  claim @has_attempt_of(old self) and @memory.known.keeps_scores_of(old @memory.known)
+
+  @memory.learn_all(found, @page)
+  @memory.is_unsaved = is_unsaved
+  @memory.now = now
+}
+
+pub fn App.note_stay(edit self) { @memory.note_stay(@page.number) }
 
 pub fn App.next_town(edit self) { @turn_to(@page.number.checked_add(1) else return) }
 pub fn App.previous_town(edit self) { @turn_to(TownNumber.of(@page.number - 1) else return) }
@@ -134,7 +183,7 @@ pub fn App.shown_caretaker(self) -> Spot { @glide.first() else @game.position.ca
 pub fn App.is_gliding(self) -> Bool { not @glide.is_empty() }
 
 pub fn App.step(edit self, direction: Direction) {
-  claim @memory.known.keeps_scores_of(old @memory.known)
+  claim @follows(old self)
 
   // After a win she can't slide. Before it, a key makes just the move that the rules give.
   claim if (old @game).is_won() {
@@ -145,7 +194,16 @@ pub fn App.step(edit self, direction: Direction) {
     @game == old @game
   }
 
-  claim @page == old @page and @abandoned == old @abandoned
+  claim @page == old @page and @abandoned == old @abandoned and @is_tipped == old @is_tipped
+
+  // A win counts from its key. It earns a star just when it's in par with no tip.
+  spec had_star = (old @memory).known.best((old @page).number) is some(earlier) and earlier.has_star
+  claim if @game.is_won() and not (old @game).is_won() {
+    @memory.known.best(@page.number) is some(best)
+      and best.moves.size <= @game.past.size
+      and best.has_star
+        == (had_star or (@game.past.size <= @page.puzzle.solution.size and not @is_tipped))
+  }
 
   if @game.is_won() { return }
   @end_glide()
@@ -188,10 +246,12 @@ pub fn App.walk_neighbors(edit self) {
 
 // Takes back the last move, or else the restart that began this attempt.
 pub fn App.undo(edit self) {
-  claim @memory.known.keeps_scores_of(old @memory.known)
+  claim @follows(old self)
 
   claim if not (old @game).past.is_empty() {
-    @game.past + [@game.position] == (old @game).past and @abandoned == old @abandoned
+    @game.past + [@game.position] == (old @game).past
+      and @abandoned == old @abandoned
+      and @is_tipped == old @is_tipped
   } else if not (old @abandoned).is_empty() {
     @abandoned + [Frozen.of(Abandoned { game: @game, is_tipped: @is_tipped })] == old @abandoned
   } else {
@@ -214,9 +274,9 @@ pub fn App.undo(edit self) {
 }
 
 pub fn App.restart(edit self) {
-  claim @memory.known.keeps_scores_of(old @memory.known)
+  claim @follows(old self)
 
-  claim @page == old @page and @game.past.is_empty() and not @is_gliding()
+  claim @page == old @page and @game.past.is_empty() and not @is_gliding() and not @is_tipped
 
   // No attempt is lost, and a restart with no moves made is no step for undo.
   claim if (old @game).past.is_empty() {
@@ -252,9 +312,10 @@ pub fn undo_restores_attempt(app: App, is_pressed_twice: Bool) -> Bool {
 }
 
 pub fn App.give_hint(edit self) {
-  claim @memory.known.keeps_scores_of(old @memory.known)
+  claim @follows(old self)
 
   claim @game == old @game and @abandoned == old @abandoned
+  claim @is_tipped == (old @is_tipped or not @game.is_won())
 
   if @game.is_won() { return }
   tip = @tip else hint.for_game(@game)

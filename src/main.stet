@@ -77,7 +77,7 @@ pub fn main() -> u8 {
   }
 
   // Another game may have been played since this one's last move.
-  if ending is :quit { app.memory.note_stay(app.page.number) }
+  if ending is :quit { app.note_stay() }
   if saver.try_save(folder, app.memory) is none and not app.memory.is_unsaved {
     Log.line("grit-sack: the latest progress couldn't be saved")
   }

@@ -19,6 +19,10 @@ pub type Memory {
 
 pub fn Memory.new() -> Memory { Memory {} }
 
+pub spec fn Memory.has_real_best(self, page: Page) -> Bool {
+  if @known.best(page.number) is some(best) { best.is_real(page.puzzle) }
+}
+
 // A change counts as later than the one that it follows, even if the clock has been put back.
 fn Memory.stamp_after(self, earlier: Moment?) -> Moment {
   if earlier is some(time) { max(@now, time + 1us) } else { @now }
@@ -42,7 +46,11 @@ pub fn Memory.note_play(
 ) {
   (town, par) = (page.number, page.puzzle.solution.size)
   changed_at = @stamp_after(@known.play(town)?.changed_at)
-  @note(:play(Frozen.of(Play { town, par, abandoned, present, changed_at })))
+  entry: Entry = :play(Frozen.of(Play { town, par, abandoned, present, changed_at }))
+
+  // No stamp is later than the clock's very last moment, which a saved attempt could claim.
+  @known.remove(entry)
+  @note(entry)
   @note_stay(town)
 }
 
@@ -51,6 +59,9 @@ pub fn Memory.note_win(edit self, take win: Win) { @note(:win(win)) }
 // Takes in a saved entry. It's tried at once if its town is of the tour or is `present`. Any other
 // would take too long to build, and is left to `check`.
 pub fn Memory.learn(edit self, entry: Entry, present: read Page? = none) {
+  claim @known.keeps_scores_of(old @known)
+  claim if present is some(page) and (old self).has_real_best(page) { @has_real_best(page) }
+
   if not @known.lacks(entry) or @rejected.has(entry) { return }
   is_misfit = if present is some(page) and page.number == entry.town() {
     not entry.fits(page.puzzle)
@@ -64,12 +75,18 @@ pub fn Memory.learn(edit self, entry: Entry, present: read Page? = none) {
 }
 
 pub fn Memory.learn_all(edit self, saved: Contents, present: read Page? = none) {
+  claim @known.keeps_scores_of(old @known)
+  claim if present is some(page) and (old self).has_real_best(page) { @has_real_best(page) }
+
   if saved.is_damaged { @has_met_damage = true }
   for entry in saved.entries { @learn(entry, present) }
 }
 
 // Forgets whatever is known of this town that doesn't fit it.
 pub fn Memory.check(edit self, page: Page) {
+  claim @has_real_best(page)
+  claim if (old self).has_real_best(page) { @known.keeps_scores_of(old @known) }
+
   if @known.play(page.number) is some(play) { @check_entry(:play(play), page) }
   if @known.best(page.number) is some(best) { @check_entry(:win(best), page) }
 }

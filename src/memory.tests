@@ -47,17 +47,17 @@ test "a win that's come back to gives back a best that was lost" {
 
 test "a later town's entries are tried when I go there, and aren't taken in again" {
   set_time_limit(120s)
-  saved = [win_of(17, "U"), play_of(17, "U".repeat(20))]
+  saved: List<Entry> = [win_of(17, "U"), play_of(17, "U".repeat(20))]
   var player = player_in(16, saved)
   expect player.play("n").text.contains(damage) and player.state.game.past.is_empty()
-  for entry in saved { player.state.memory.learn(entry) }
+  player.hear_of(saved)
   expect player.look().best() is none and player.state.memory.known.play(17) is none
 }
 
 test "a false best that comes while I'm in its town is never shown" {
   set_time_limit(120s)
   var player = player_in(17, [])
-  player.state.memory.learn(win_of(17, "U"), player.state.page)
+  player.hear_of([win_of(17, "U")])
   expect player.look().text.contains(damage) and player.look().best() is none
 }
 
@@ -66,9 +66,15 @@ test "a change replaces the attempt that it follows, even if the clock has been 
   expect player.play("unp").sidebar.has("Moves: 0 (par 2)")
 }
 
+test "or if that attempt claims the last moment that there is" {
+  changed_at = Moment.epoch() + forever
+  saved = Play { town: 1, par: 2, present: Attempt { moves: [:right] }, changed_at }
+  var player = player_in(1, [:play(Frozen.of(saved))])
+  expect player.play("unp").sidebar.has("Moves: 0 (par 2)")
+}
+
 test "keys that change nothing don't replace a later attempt from another game" {
   var player = player_in(1, [])
-  player.state.memory.learn(play_of(1, "R"))
-  player.state.memory.now = Moment.from_seconds(9)
+  player.hear_of([play_of(1, "R")], second: 9)
   expect player.play("aurnp").sidebar.has("Moves: 1 (par 2)")
 }

@@ -22,8 +22,31 @@ pub fn Play.is_started(self) -> Bool { not @present.moves.is_empty() or not @aba
 // A restarted attempt, as undo brings it back.
 pub data Abandoned { game: Game, is_tipped: Bool }
 
+pub spec fn Attempt.describes(self, puzzle: Puzzle, game: Game, is_tipped: Bool) -> Bool {
+  game.is_played_by(puzzle, @moves) and @is_tipped == is_tipped
+}
+
+pub spec fn Play.describes_restarts(self, puzzle: Puzzle, abandoned: [Frozen<Abandoned>]) -> Bool {
+  abandoned.size == @abandoned.size and every i, attempt in abandoned {
+    not attempt.game.past.is_empty()
+      and @abandoned[i].describes(puzzle, attempt.game, attempt.is_tipped)
+  }
+}
+
 // Returns the restarted attempts and the present one, or none if any of them doesn't fit the town.
 pub fn Play.replay(self, puzzle: Puzzle) -> (List<Frozen<Abandoned>>, Game)? {
+  claim if result is some((abandoned, played)) {
+    @describes_restarts(puzzle, abandoned) and played.is_played_by(puzzle, @present.moves)
+  }
+
+  claim every restarts: List<Frozen<Abandoned>> {
+    every original: Game {
+      if @describes_restarts(puzzle, restarts) and original.is_played_by(puzzle, @present.moves) {
+        result is some((abandoned, played)) and abandoned == restarts and played == original
+      }
+    }
+  }
+
   var abandoned = List<Frozen<Abandoned>>()
   for attempt in @abandoned {
     if attempt.moves.is_empty() { return none }
@@ -36,7 +59,15 @@ pub fn Play.replay(self, puzzle: Puzzle) -> (List<Frozen<Abandoned>>, Game)? {
 
 pub data Win { town: TownNumber, par: Size, moves: List<Direction>, has_star: Bool }
 
+// Whether legal moves win the town just so, and in par if there's a star.
+pub spec fn Win.is_real(self, puzzle: Puzzle) -> Bool {
+  (not @has_star or @moves.size <= puzzle.solution.size)
+    and any played: Game { played.is_played_by(puzzle, @moves) and played.is_won() }
+}
+
 pub fn Win.fits(self, puzzle: Puzzle) -> Bool {
+  claim result == @is_real(puzzle)
+
   if @has_star and @moves.size > puzzle.solution.size { return false }
   Game.replay(puzzle, @moves) is some(played) and played.is_won()
 }
@@ -81,6 +112,8 @@ pub type Progress {
   bests: Frozen<Map<TownNumber, Win>> = Frozen.of(Map()),
   pub readonly last_stay: Stay? = none,
 }
+  claim every town, play in @plays.value { play.town == town }
+  claim every town, best in @bests.value { best.town == town }
 
 pub spec fn Win.is_as_good_as(self, other: Win) -> Bool {
   @moves.size <= other.moves.size and (@has_star or not other.has_star)

@@ -71,7 +71,7 @@ test "q quits from the list, and no other key plays behind it" {
 test "the choice stays in sight in a long list, or a short window" {
   set_time_limit(120s)
   var player = Player(atlas.page(16), each((80, 24), (54, 11)))
-  for town in reverse 17..=60 { player.state.memory.learn(helpers.play_of(town, "U")) }
+  for town in reverse 17..=60 { player.hear_of([helpers.play_of(town, "U")]) }
   _ = player.play("m")
   key = each("s", "\x1b[B")
   for town in 16..=60 {

@@ -44,9 +44,7 @@ fn Desk.take_report(edit self) -> (Contents, Bool) {
 // Runs one pass of the view, with the latest news and the time, and posts what it changed.
 pub fn around(edit app: App, pass: fn(edit App)) {
   (found, is_failing) = Saver.take_report()
-  app.memory.learn_all(found, app.page)
-  app.memory.is_unsaved = is_failing
-  app.memory.now = Clock.now()
+  app.hear(found, is_failing, Clock.now())
   pass(edit app)
   Saver.post(app.memory)
 }

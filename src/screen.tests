@@ -6,6 +6,8 @@ import extra/tui { Frame, Run }
 import ./app { App }
 import ./atlas { Page }
 import ./grid { Direction, Spot }
+import ./ledger { Contents }
+import ./progress { Entry }
 import ./puzzle { Puzzle }
 import ./view
 
@@ -158,6 +160,11 @@ pub table arrow_key(direction: Direction) -> Str {
   :down  => "\x1b[B"
   :right => "\x1b[C"
   :left  => "\x1b[D"
+}
+
+// Tells the game of entries that another game has saved.
+pub fn Player.hear_of(edit self, take entries: List<Entry>, second: u8 = 0) {
+  @state.hear(Contents { entries }, is_unsaved: false, now: Moment.from_seconds(second))
 }
 
 fn Player.render(edit self) -> Frame {

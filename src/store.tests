@@ -53,7 +53,7 @@ test "a save keeps what another game has saved since, and the attempt that chang
   var early = opened(1), late = opened(1), elsewhere = opened(3)
   early.step(:right)
   early.step(:down)
-  late.memory.now = Moment.from_seconds(1)
+  late.hear(Contents {}, is_unsaved: false, now: Moment.from_seconds(1))
   late.step(:down)
   elsewhere.step(:left)
   for game in each([early, late, elsewhere], [elsewhere, late, early]) {

@@ -1,5 +1,6 @@
 import ./atlas { Page }
 import ./helpers { at, puzzle_of }
+import ./ledger { Contents }
 import ./screen { Player, Screen }
 
 fn practice() -> Page {
@@ -182,8 +183,7 @@ test "no window cuts off any of a town's squares or words" {
 test "nor does a warning about the saved progress" {
   set_time_limit(120s)
   var player = Player(atlas.page(each(1, 2, 3, 13, 16, 19)), (120, 40))
-  player.state.memory.has_met_damage = true
-  player.state.memory.is_unsaved = true
+  player.state.hear(Contents { is_damaged: true }, is_unsaved: true, now: Moment.epoch())
   expect_whole_in_small_windows(edit player)
   player.session.resize((80, 24))
   expect player.look().text.contains("BREAD")
