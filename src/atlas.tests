@@ -1,3 +1,4 @@
+import ./grid
 import ./review
 import ./solver
 
@@ -13,4 +14,10 @@ test "towns go on after the tour, to the last number" {
   set_time_limit(120s)
   expect page(tour.size + 1).name == "Sleet Hill"
   expect page(Int.max_value()).puzzle.town.houses.size >= 3
+}
+
+test "built towns stay the same, since a change would cost players their saved progress there" {
+  set_time_limit(120s)
+  (number, moves) = each((17, "UDDULUDDRU"), (18, "URLDDL"), (19, "LUDRRUDDRULD"))
+  expect grid.parse_moves(moves) == page(number).puzzle.solution
 }

@@ -43,7 +43,7 @@ fn explanations() {
   ground_entry(:bakery, "The bakery. You win when everyone can get here, wherever you are.")
   ui.label("")
   ui.text(
-    "Slide with the arrows, WASD or HJKL. Undo with u, z or Backspace. r restarts, and a restart can be undone too. t gives a tip, n and p change the town, and q quits."
+    "Slide with the arrows, WASD or HJKL. Undo with u, z or Backspace. r restarts, and a restart can be undone too. t gives a tip, n and p change the town, m lists the towns, and q quits. Each town's attempt and best are saved in ~/.grit-sack. Par with no tip since your last restart earns a ★."
   )
 }
 

@@ -349,6 +349,14 @@ test "the help says that a restart can be undone" {
   expect player.play("?").words().contains("a restart can be undone")
 }
 
+test "the help tells of the list, the saving and the star, without scrolling" {
+  var player = Player(practice())
+  expect player.play("?")
+    .words()
+    .contains(each("m lists the towns", "saved in ~/.grit-sack", "earns a ★."))
+  expect screen_after("").contains("m list")
+}
+
 test "the help can be read to its end in a small window, and says how to go back" {
   expect screen_after("?", (59, 14)).contains("to go back")
   expect screen_after("?" + screen.arrow_key(:down).repeat(30), (59, 14)).contains("The bakery.")
