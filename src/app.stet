@@ -97,11 +97,25 @@ spec fn App.follows(self, before: App) -> Bool {
     }
 }
 
+// Whether this attempt has been counted as a win, which adds a star just when it's in par with no
+// tip.
+spec fn App.has_scored_since(self, before: Memory) -> Bool {
+  had_star = before.known.best(@page.number) is some(earlier) and earlier.has_star
+  earns_star = @game.past.size <= @page.puzzle.solution.size and not @is_tipped
+  @memory.known.best(@page.number) is some(best)
+    and best.moves.size <= @game.past.size
+    and best.has_star == (had_star or earns_star)
+}
+
 // Comes back to a town as it was left, with everyone at rest.
 pub fn App.resume(take page: Page, take memory: Memory) -> App {
   claim result.page == old page and not result.is_gliding()
   claim every left: App {
     if left.page == old page and left.is_remembered_by(old memory) { result.has_attempt_of(left) }
+  }
+
+  claim every town: TownNumber {
+    town == result.page.number or result.memory.known.play(town) == (old memory).known.play(town)
   }
 
   claim if (old memory).has_real_best(old page) {
@@ -130,6 +144,7 @@ pub fn App.resume(take page: Page, take memory: Memory) -> App {
 // attempt from another game.
 fn App.remember(edit self) {
   claim @is_remembered_by(@memory) and @follows(old self)
+  claim if @game.is_won() { @has_scored_since(old @memory) }
   claim identical(self, App { ..old self, memory: @memory })
 
   @memory.note_play(
@@ -196,14 +211,8 @@ pub fn App.step(edit self, direction: Direction) {
 
   claim @page == old @page and @abandoned == old @abandoned and @is_tipped == old @is_tipped
 
-  // A win counts from its key. It earns a star just when it's in par with no tip.
-  spec had_star = (old @memory).known.best((old @page).number) is some(earlier) and earlier.has_star
-  claim if @game.is_won() and not (old @game).is_won() {
-    @memory.known.best(@page.number) is some(best)
-      and best.moves.size <= @game.past.size
-      and best.has_star
-        == (had_star or (@game.past.size <= @page.puzzle.solution.size and not @is_tipped))
-  }
+  // A win counts from its key.
+  claim if @game.is_won() and not (old @game).is_won() { @has_scored_since(old @memory) }
 
   if @game.is_won() { return }
   @end_glide()

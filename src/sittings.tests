@@ -179,6 +179,21 @@ test "it catches up, and stops saying so, once it can save again" with scenarios
   })
 }
 
+test "a slow disk doesn't hold up the keys" with scenarios {
+  at_home(() => {
+    game = open("4")
+    scenarios.set_disk_fault(:slow(2s))
+    for index, key in "wawssdw".char_list() {
+      game.type_text("{key}")
+      expect scenarios.becomes_true(50ms, () => screen_of(game).has_moves(4, index + 1))
+      wait(300ms)
+    }
+
+    scenarios.set_disk_fault(:ok)
+    quit(game)
+  })
+}
+
 test "with no home folder, nothing is saved" with scenarios {
   scenarios.run(main.main, autostart: false, () => {
     game = open()
