@@ -77,4 +77,5 @@ None.
 - "Some saved progress couldn't be read." stays until I quit. "Progress isn't being saved." stays
   until a save works, which is tried again and again. They take a row of their own, so a window that
   was only just large enough may ask to be enlarged.
-- If only the save at quitting fails, the game says so on its way out.
+- Quitting waits up to 30 seconds if another game is in the middle of a save. If only that last save
+  fails, the game says so on its way out.

@@ -24,6 +24,9 @@ Options is cli.Cli { town as "TOWN" }
 // How long the program has to finish after a signal such as SIGTERM.
 const time_to_stop = 5s
 
+// The last save gets no second try, so it waits much longer behind another game's than the rest do.
+const time_for_last_turn = 30s
+
 // Runs the view until it ends, with the saver beside it.
 fn play(start: App, folder: Path?) -> (App, ui.Ending) {
   with Saver = saver.Desk.new() {
@@ -78,7 +81,7 @@ pub fn main() -> u8 {
 
   // Another game may have been played since this one's last move.
   if ending is :quit { app.note_stay() }
-  if saver.try_save(folder, app.memory) is none and not app.memory.is_unsaved {
+  if saver.try_save(folder, app.memory, time_for_last_turn) is none and not app.memory.is_unsaved {
     Log.line("grit-sack: the latest progress couldn't be saved")
   }
 

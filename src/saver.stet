@@ -10,6 +10,9 @@ import ./store
 // How often it looks for something to save or to read. A move has to be safe within a second.
 const pace = 200ms
 
+// How long a save waits behind another game's, before the player is told and it's tried again.
+const time_for_turn = 2s
+
 // This is woken when there's something new to show.
 pub const news = tasks.Notify.new()
 
@@ -63,15 +66,15 @@ fn keep_saving(folder: Path?) {
     // This is read first, so that another game's save just after this one isn't missed.
     state = (memory.version, folder.map(it => store.stat(it)) else none)
     if state == done { continue }
-    found = try_save(folder, memory)
+    found = try_save(folder, memory, time_for_turn)
     done = if found is none { none } else { state }
     Saver.report(found)
   }
 }
 
 // Returns what this game doesn't know yet, or none if the save failed.
-pub fn try_save(folder: Path?, memory: Memory) -> Contents? {
-  var found = store.save(try folder, memory) catch _ { return none }
+pub fn try_save(folder: Path?, memory: Memory, patience: Duration) -> Contents? {
+  var found = store.save(try folder, memory, patience) catch _ { return none }
   found.entries.retain(entry => memory.known.lacks(entry))
   found
 }

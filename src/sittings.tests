@@ -267,6 +267,20 @@ test "three games that save at the same moment lose nothing" with scenarios {
   })
 }
 
+test "a game that's quit waits its turn behind another's slow save" with scenarios {
+  at_home(() => {
+    games = [open("1"), open("3")]
+    scenarios.set_disk_fault(:slow(3s))
+    for index, game in games { game.type_text(["dsq", "awdsq"][index]) }
+    for game in games { expect game.wait_for_exit(1m) == 0 }
+    scenarios.set_disk_fault(:ok)
+
+    game = open()
+    expect press(game, "m").text.contains("Won: 2  Stars: 2")
+    quit(game)
+  })
+}
+
 test "a kill, a power cut or a failing disk during a save damages nothing" with scenarios {
   set_time_limit(120s)
   at_home(() => {

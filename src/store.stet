@@ -6,9 +6,6 @@ import settings
 import ./ledger { Contents }
 import ./memory { Memory }
 
-// Another game holds the lock only while it saves, unless it has been suspended.
-const time_for_lock = 2s
-
 // Returns none if there's no home folder.
 pub fn folder() -> Path? {
   settings.path("HOME/.grit-sack") catch _ { none }
@@ -40,13 +37,14 @@ pub fn stat(folder: Path) -> io.Stat? {
 }
 
 // Adds this game's changes to what the file holds by now. Returns what it then holds, and whether
-// anything had to be put aside.
-pub fn save(folder: Path, memory: Memory) -> Contents {
+// anything had to be put aside. It fails if other games' saves keep it waiting for all of
+// `patience`.
+pub fn save(folder: Path, memory: Memory, patience: Duration = forever) -> Contents {
   if not io.exists(folder) {
     file_details.make_folder(folder, 0o777) catch io.Error { reason: :exists, .. } {}
   }
 
-  _lock = io.lock("{folder}/", time_for_lock)
+  _lock = io.lock("{folder}/", patience)
   var was_unreadable = false
   saved: List<u8>? = read_file(folder) catch e {
     match e.reason {
