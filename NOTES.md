@@ -1,7 +1,10 @@
 # Notes
 
 ## Open questions about the spec
-None.
+- Should clearing a town that I've won take away its best and its star? The ticket says that a
+  cleared town is as if I'd never played it, and that its row says "new". But rule 10 says that
+  nothing I do takes those away, and the ticket doesn't name that rule, or bests. So for now `xx`
+  clears just the attempt there. The row still gives the best, and stays listed if it's past the tour.
 
 ## Rules that must always hold
 1. I slide in a straight line until something stops me, and never through a wall or over grit.
@@ -15,7 +18,8 @@ None.
    grit, my sack and my visits.
 8. After I make the undos that a tip advises, the town can be won. Unless a search was too large, it
    couldn't be won with fewer.
-9. A town that I come back to is just as I left it, and undo goes on there as if I'd never left.
+9. A town that I come back to is just as I left it, and undo goes on there as if I'd never left,
+   unless I've cleared it.
 10. A best is the length of a real win in that town. Nothing that I do in the game makes a best worse
     or takes away a star.
 11. Whatever the saved data holds, I'm shown only positions that legal moves reach from the town's
@@ -24,6 +28,8 @@ None.
     progress that can't be read is put aside, never destroyed.
 13. With two games open, neither loses the other's bests, stars, or attempts in other towns. If both
     play one town, the attempt that changed last is kept.
+14. No town is cleared unless I've pressed `x` twice running on its row.
+15. Clearing a town changes no other town.
 
 ## Other rules that a player would notice
 - She starts in the bakery, which counts as shelter. She needn't go back there to win.
@@ -61,19 +67,24 @@ None.
 - Every town is open from the start, and quitting past the first town prints how to come back.
 - A best counts from the winning key. A win in par earns a star, unless a tip was given in that
   attempt. `t` after a win gives no tip.
-- A tip belongs to its attempt. Only `r` wipes it out, even with no moves made, and undoing a restart
-  brings back the old attempt with its own tip, or with none if it had none.
+- A tip belongs to its attempt. Only `r` or a clearing wipes it out, even with no moves made, and
+  undoing a restart brings back the old attempt with its own tip, or with none if it had none.
 - A town in which I've only asked for a tip is "new" in the list, and isn't listed if it's past the
   tour. The tip is still remembered.
-- The list shows things as they were when it was opened. The help can't be opened over it, nor it
-  over the help.
-- A move, an undo, a restart or a first tip changes an attempt. Looking at a town doesn't.
+- The list shows things as they were when it was opened, apart from the towns that I've cleared
+  since. The help can't be opened over it, nor it over the help.
+- Any key but `x` drops the question about clearing, even one that does nothing in the list. So does
+  choosing another row with the mouse. After a clearing, the next `x` asks afresh.
+- A move, an undo, a restart, a first tip or a clearing changes an attempt, even if the cleared town
+  was new. Looking at a town doesn't.
 - A game learns of another's progress within a second, but doesn't change the attempt that's on the
   screen. The town that I was last in is where I last arrived, played or pressed `q`, in any game.
+  A clearing is none of those.
 - If any of a town's saved moves don't fit it, its attempt and its restarts are put aside together.
   Its best is judged separately.
 - A town past the tour has to be built before its saved moves can be tried, so that's done when I go
-  there. Until then the list trusts its saved par and best, if their checksum is right.
+  there. Until then the list trusts its saved par and best, if their checksum is right, and
+  clearing it drops its attempt untried.
 - "Some saved progress couldn't be read." stays until I quit. "Progress isn't being saved." stays
   until a save works, which is tried again and again. They take a row of their own, so a window that
   was only just large enough may ask to be enlarged.
