@@ -184,6 +184,13 @@ pub fn App.go_to_chosen_town(edit self) {
   if open.chosen_town() != @page.number { @turn_to(open.chosen_town()) }
 }
 
+// Forgets a town's moves, restarts and tip, but not its best, which nothing may take away. It's
+// given the par, since building the town would take a noticeable time.
+pub fn App.clear(edit self, town: TownNumber, par: Size) {
+  @memory.note_clearing(town, par)
+  if town == @page.number { self = App { ..App.new(@page, @memory), roster: @roster } }
+}
+
 fn App.turn_to(edit self, number: TownNumber) { self = App.resume(atlas.page(number), @memory) }
 
 // The grit, the sack and the visits to show, which don't change until she's seen to stop.

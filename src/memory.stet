@@ -44,14 +44,29 @@ pub fn Memory.note_play(
   take abandoned: List<Attempt>,
   take present: Attempt,
 ) {
-  (town, par) = (page.number, page.puzzle.solution.size)
+  @replace_play(page.number, page.puzzle.solution.size, abandoned, present)
+  @note_stay(page.number)
+}
+
+// This leaves an empty attempt. With none at all, the old one would come back from the saved file,
+// or from another game.
+pub fn Memory.note_clearing(edit self, town: TownNumber, par: Size) {
+  @replace_play(town, par, [], Attempt {})
+}
+
+fn Memory.replace_play(
+  edit self,
+  town: TownNumber,
+  par: Size,
+  take abandoned: List<Attempt>,
+  take present: Attempt,
+) {
   changed_at = @stamp_after(@known.play(town)?.changed_at)
   entry: Entry = :play(Frozen.of(Play { town, par, abandoned, present, changed_at }))
 
   // No stamp is later than the clock's very last moment, which a saved attempt could claim.
   @known.remove(entry)
   @note(entry)
-  @note_stay(town)
 }
 
 pub fn Memory.note_win(edit self, take win: Win) { @note(:win(win)) }

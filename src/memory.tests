@@ -78,3 +78,14 @@ test "keys that change nothing don't replace a later attempt from another game" 
   player.hear_of([play_of(1, "R")], second: 9)
   expect player.play("aurnp").sidebar.has("Moves: 1 (par 2)")
 }
+
+test "a cleared town has nothing to undo and keeps its best, even if the clock has been put back" {
+  saved: List<Entry> = [play_of(1, "D/RD", second: 200), win_of(1, "RD", has_star: true)]
+  (town, keys) = each((1, ""), (1, "np"), (2, "p"))
+  var player = player_in(town, saved)
+  player.state.clear(1, par: 2)
+  player.hear_of(saved)
+  expect player.state.page.number == town and player.state.memory.known.last_stay?.town == town
+  expect player.play("{keys}u").message == "There's nothing to undo."
+  expect player.look().best() == "2 ★"
+}

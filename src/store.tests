@@ -64,6 +64,16 @@ test "a save keeps what another game has saved since, and the attempt that chang
   expect loaded().best(1) == early.memory.known.best(1)
 }
 
+test "the game that played a town doesn't bring it back once another has cleared it" {
+  var player = opened(3)
+  player.step(:left)
+  _ = save(home, player.memory)
+  var clearer = opened(1)
+  clearer.clear(3, par: 4)
+  for game in [clearer, player] { expect not save(home, game.memory).is_damaged }
+  expect opened(3).game.past.is_empty() and put_aside().is_empty()
+}
+
 test "a damaged file is put aside once, and mended from what the game knows" {
   _ = save(home, winner_of_town_1().memory)
   game = opened(2)
