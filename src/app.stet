@@ -184,6 +184,19 @@ pub fn App.go_to_chosen_town(edit self) {
   if open.chosen_town() != @page.number { @turn_to(open.chosen_town()) }
 }
 
+// What x does in the list. The first asks about the chosen town, and the second clears it.
+pub fn App.ask_or_clear(edit self) {
+  edit open = @roster else return
+  if not open.is_asking {
+    open.is_asking = true
+    return
+  }
+
+  open.mark_cleared()
+  row = copy open.chosen_row()
+  @clear(row.town, row.par)
+}
+
 // Forgets a town's moves, restarts and tip, but not its best, which nothing may take away. It's
 // given the par, since building the town would take a noticeable time.
 pub fn App.clear(edit self, town: TownNumber, par: Size) {

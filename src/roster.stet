@@ -7,7 +7,12 @@ import ./progress { Progress, Win }
 pub data Row { town: TownNumber, par: Size, best: Win?, is_started: Bool }
 
 // The rows are frozen, since the whole state is copied for each key.
-pub data Roster { rows: Frozen<List<Row>>, chosen: Size }
+pub type Roster {
+  pub readonly rows: Frozen<List<Row>>,
+  pub readonly chosen: Size,
+  // Whether the last key was a first x on the chosen row.
+  pub is_asking: Bool = false,
+}
 
 pub fn Roster.new(present: Page, progress: Progress) -> Roster {
   var pars = progress.pars()
@@ -26,14 +31,32 @@ pub fn Roster.new(present: Page, progress: Progress) -> Roster {
   Roster { rows: Frozen.of(rows), chosen }
 }
 
-pub fn Roster.chosen_town(self) -> TownNumber { @rows.value[@chosen].town }
+pub fn Roster.chosen_row(self) -> read Row { @rows.value[@chosen] }
+
+pub fn Roster.chosen_town(self) -> TownNumber { @chosen_row().town }
+
+// The mouse can move the choice with no key, and the question mustn't pass to another town.
+fn Roster.choose(edit self, index: Size) {
+  if index != @chosen { @is_asking = false }
+  @chosen = index
+}
 
 pub fn Roster.move_up(edit self) {
-  if @chosen > 0 { @chosen -= 1 }
+  if @chosen > 0 { @choose(@chosen - 1) }
 }
 
 pub fn Roster.move_down(edit self) {
-  if @chosen + 1 < @rows.value.size { @chosen += 1 }
+  if @chosen + 1 < @rows.value.size { @choose(@chosen + 1) }
+}
+
+pub fn Roster.mark_cleared(edit self) {
+  chosen = @chosen
+  @rows.edit_value(rows => rows[chosen].is_started = false)
+  @is_asking = false
+}
+
+fn Roster.question(self) -> Text {
+  if @is_asking { "Press x again to clear {atlas.name(@chosen_town())}." } else { "" }
 }
 
 fn Row.standing(self) -> Text {
@@ -51,8 +74,8 @@ pub fn Roster.show(edit self) {
   chosen = @chosen
   ui.column(padding: (2, 0), () => {
     ui.label("Won: {won}  Stars: {stars}", style: Style { bold: true })
-    ui.label("")
-    @chosen = ui.list("towns", rows.value.size, chosen, index => {
+    ui.label(@question(), style: Style { color: :yellow })
+    selected = ui.list("towns", rows.value.size, chosen, index => {
       row = rows.value[index]
       ui.label(
         [
@@ -65,6 +88,9 @@ pub fn Roster.show(edit self) {
       )
     })
 
-    ui.text("↑ ↓ choose  Enter go there  m or Esc back  q quit", style: Style { dim: true })
+    @choose(selected)
+    ui.text("↑ ↓ choose  Enter go there  x clear  m or Esc back  q quit", style: Style {
+      dim: true,
+    })
   })
 }

@@ -126,6 +126,11 @@ pub fn Screen.listed(self) -> List<Text> {
 
 pub fn Screen.chosen(self) -> Text? { @listed().first_where(row => row.starts_with(">")) }
 
+// The list's question about clearing a town, if it's being asked.
+pub fn Screen.question(self) -> Text? {
+  @text.lines().first_where(line => line.contains("Press x")).map(line => squeezed(line))
+}
+
 pub fn Screen.squares(self) -> List<Square> { @rows.flat_map(row => copy row) }
 
 // The floors, in the form that `Town.parse` reads.

@@ -46,8 +46,16 @@ fn show_roster(edit app: App) {
   show_warning(app)
   edit roster = app.roster else return
   roster.show()
+
+  // This sees every key, even one that the list's widget takes, or that nothing does.
+  ui.intercept_keys(event => {
+    if event is not :key(:char('x'), :plain) { roster.is_asking = false }
+    false
+  })
+
   if is_pressed(:up) { roster.move_up() }
   if is_pressed(:down) { roster.move_down() }
+  if ui.is_pressed(:char('x')) { app.ask_or_clear() }
   if ui.is_pressed(:enter) { app.go_to_chosen_town() }
   if ui.is_pressed(:char('m')) or ui.is_pressed(:escape) { app.roster = none }
 }
