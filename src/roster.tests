@@ -1,3 +1,4 @@
+import ./app { App }
 import ./helpers
 import ./ledger { Contents }
 import ./screen { Player }
@@ -167,5 +168,47 @@ test "the question, the chosen row and the keys are all in sight, even under a w
     expect asked.listed() == before.listed() and not asked.text.contains("…")
     expect asked.words().contains("↑ ↓ choose Enter go there x clear m or Esc back q quit")
     _ = player.play("s")
+  }
+}
+
+type ListKey = x | up | down | wheel | unlisted | reopen | visit
+
+table keys_of(key: ListKey) -> Str {
+  :x        => "x"
+  :up       => "w"
+  :down     => "\x1b[B"
+  :wheel    => wheel_down
+  :unlisted => "u"
+  :reopen   => "mxxm"
+  :visit    => "\rm"
+}
+
+test "just the towns with two x running on their rows are cleared, and the rest are as they were" (
+  keys: List<(ListKey, Bool)>,
+) {
+  set_time_limit(120s)
+  var player = Player(atlas.page(1)), keeper = Player(atlas.page(1))
+  played = "dsnwrwntnwappm"
+  expect player.play(played) == keeper.play(played)
+
+  // The extra presses of x make clearings common.
+  var cleared = Set<Int>(), is_asked = false, was_on = 2
+  for (other, is_x) in keys.first_items(30) {
+    key: ListKey = if is_x { :x } else { other }
+    shown = player.play(keys_of(key))
+    town = shown.chosen()?.words().get(1)?.to_int() else panic("no town is chosen")
+    if key is :x and is_asked { cleared.add(town) }
+    is_asked = (key is :x and not is_asked) or (key is :wheel and is_asked and town == was_on)
+    was_on = town
+    expect (shown.question() is not none) == is_asked
+  }
+
+  for town in 1..=4 {
+    found = App.resume(atlas.page(town), player.state.memory)
+    kept = App.resume(atlas.page(town), keeper.state.memory)
+    expected = if cleared.has(town) { App.new(atlas.page(town)) } else { copy kept }
+    expect found.game == expected.game and found.abandoned == expected.abandoned
+    expect found.is_tipped == expected.is_tipped
+    expect found.memory.known.best(town) == kept.memory.known.best(town)
   }
 }

@@ -49,7 +49,29 @@ fn check_many_towns() {
   game.quit()
 }
 
+// This takes about half a second, so long as none of the towns is built.
+const max_time_to_clear = 5s
+
+fn check_clearing_many_towns() {
+  save_many_towns()
+  var game = Session(atlas.tour_size)
+  start = Clock.monotonic()
+  game.send("m" + "sxx".repeat(200) + "\x1b[Hx")
+  game.wait_for("Press x again to clear Frost Lane.")
+  time = Clock.monotonic() - start
+  if time > max_time_to_clear { panic("it took {time} to clear 200 towns") }
+  game.quit()
+
+  saved = ledger.decode(io.read(".grit-sack/progress")).entries
+  if saved.any(entry => entry is :play(play) and play.value.is_started()) {
+    panic("a cleared town is still started")
+  }
+
+  if saved.count(entry => entry is :win(_)) != 200 { panic("a best was lost") }
+}
+
 fn main() {
   check_kill_during_tip()
   check_many_towns()
+  check_clearing_many_towns()
 }
