@@ -184,8 +184,44 @@ pub fn App.go_to_chosen_town(edit self) {
   if open.chosen_town() != @page.number { @turn_to(open.chosen_town()) }
 }
 
+// Whether a town has no moves, restarts or tip left, either remembered or on the screen.
+spec fn App.has_no_attempt_in(self, town: TownNumber) -> Bool {
+  @memory.known.play(town) is some(play)
+    and play.abandoned.is_empty()
+    and play.present.moves.is_empty()
+    and not play.present.is_tipped
+    and if town == @page.number {
+      @game.past.is_empty() and @abandoned.is_empty() and not @is_tipped and not @is_gliding()
+    }
+}
+
+// Whether nothing but one town's attempt has changed: no other town, no score, and not where I am.
+spec fn App.differs_only_in(self, town: TownNumber, before: App) -> Bool {
+  @page == before.page
+    and @memory.known.last_stay == before.memory.known.last_stay
+    and (town == @page.number or @has_attempt_of(before))
+    and every other: TownNumber {
+      @memory.known.best(other) == before.memory.known.best(other)
+        and (other == town or @memory.known.play(other) == before.memory.known.play(other))
+    }
+}
+
 // What x does in the list. The first asks about the chosen town, and the second clears it.
 pub fn App.ask_or_clear(edit self) {
+  claim if (old @roster) is some(asked) and asked.is_asking {
+    @has_no_attempt_in(asked.chosen_town()) and @differs_only_in(asked.chosen_town(), old self)
+  } else {
+    identical(self, App { ..old self, roster: @roster })
+  }
+
+  // The list stays open on the same town, and a third x only asks again.
+  claim match old @roster {
+    some(before) => @roster is some(after)
+      and after.chosen == before.chosen
+      and after.is_asking != before.is_asking
+    none => @roster is none
+  }
+
   edit open = @roster else return
   if not open.is_asking {
     open.is_asking = true
@@ -200,6 +236,9 @@ pub fn App.ask_or_clear(edit self) {
 // Forgets a town's moves, restarts and tip, but not its best, which nothing may take away. It's
 // given the par, since building the town would take a noticeable time.
 pub fn App.clear(edit self, town: TownNumber, par: Size) {
+  claim @has_no_attempt_in(town) and @differs_only_in(town, old self)
+  claim @roster == old @roster
+
   @memory.note_clearing(town, par)
   if town == @page.number { self = App { ..App.new(@page, @memory), roster: @roster } }
 }
