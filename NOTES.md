@@ -74,7 +74,8 @@
 - The list shows things as they were when it was opened, apart from the towns that I've cleared
   since. The help can't be opened over it, nor it over the help.
 - Any key but `x` drops the question about clearing, even one that does nothing in the list. So does
-  choosing another row with the mouse. After a clearing, the next `x` asks afresh.
+  choosing another row with the mouse. After a clearing, the next `x` asks afresh. A key whose code
+  isn't recognized, such as the keypad's 5 without Num Lock, never reaches the game, so doesn't count.
 - A move, an undo, a restart, a first tip or a clearing changes an attempt, even if the cleared town
   was new. Looking at a town doesn't.
 - A game learns of another's progress within a second, but doesn't change the attempt that's on the
