@@ -49,7 +49,7 @@ fn check_many_towns() {
   game.quit()
 }
 
-// This takes about half a second, so long as none of the towns is built.
+// This takes about a tenth of a second, so long as none of the towns is built.
 const max_time_to_clear = 5s
 
 fn check_clearing_many_towns() {
