@@ -59,3 +59,53 @@ names those gaps. The program itself is right in all three.
 - Reading a saved attempt drops the remembered one, and doesn't replace it. Tests catch it.
 - Coming back to a town that was won in par with a tip gives it a star. **None of the 181 tests
   catches it.** A case for one: town 1, `tdsnp`, has to show "Best: 2" with no star.
+
+## 2027-01-09, a second review, at bd6bfd4
+The code is the same as above, so this review looked elsewhere, and what's above still stands. One
+more bug was found, and it too is narrow.
+
+### Bug: in a window that just fits the town, progress is lost and the warning is never shown
+Both cases are in a window of 80 by 23, which is what tmux leaves of 80 by 24. Town 16 fits that
+exactly, and so do towns 19, 22 and every third one after them.
+- Input, a failing save: with an empty home folder, run `grit-sack 16`, and play
+  `wsasasdwdsaawsddwaadsaw`. Wait a second, and make saving fail, as a full disk would, with
+  `prlimit --pid PID --fsize=0`. Press `a`, which wins in par. Wait two seconds, and press `q`.
+- Input, a damaged file: town 1, `ds`, `q`. Replace what's in `.grit-sack/progress` with "rubbish".
+  Run `grit-sack 16`, wait a second, press `q`, and start again.
+- Right answer: at some point before it ends, the game says "Progress isn't being saved." in the
+  first case, and "Some saved progress couldn't be read." in the second. README.md and NOTES.md
+  promise those words. NOTES.md lets the game ask for a larger window too, but says that they stay.
+- What it did: the whole screen was "This town needs a window of 79 by 24. Enlarge it, or press q to
+  quit." On `q` it printed only how to come back, and exited with 0. The next game had no warning
+  either. In the first case it had 23 moves and no best, so the win and its star were gone. In the
+  second, town 1 had no best, though the rubbish was put aside properly.
+- How narrow: enlarging the window or pressing `m` shows the warning, and 80 by 24 always has room.
+  The help hides it too, at any size, and `q` from there is just as silent.
+
+### For the owner to decide
+1. **Backspace doesn't undo on a terminal that sends it as Ctrl-H,** even after `stty erase ^H`. Town
+   4, `wa`, that key: still 2 moves. `u` and `z` are there for such a player.
+2. **With Caps Lock on, no letter works,** though README.md and the help write "WASD" and "HJKL".
+3. **A signal can wait behind a run of `n`.** Town 40, 80 of `n` at once, and a plain `kill` half a
+   second later: it ends after 5 s, with "the grace period after a signal ran out" and a stack trace.
+   With a hangup in its place, a move made before the run was still saved.
+4. **Keys wait while the terminal takes no output.** Stop its output, play `ds` in town 1, and
+   `kill -9` the game 1.5 s later: only `d` was saved. If the output resumes first, the win counts.
+
+### Tried, with nothing wrong
+- Towns 1 to 18,000, printed by a throwaway caller and checked against a separate model. Every
+  solution wins and leaves no spare scoop, and no two maps are alike. Each built town has a climb and a
+  stop on old grit, can't be won under par, and took less than 0.2 s. The rest was in the built program.
+- 172 games, mostly in built towns, played at random and then won by following 1,152 tips. The grit,
+  arrows, figures and statuses were read from the screen after the animation, and matched the model.
+- Tips after 501 long walks in the largest towns past 600: the slowest took 2.0 s, and the largest
+  227 MB. After each of 165 harmless detours in the tour, the tip named a direction.
+- The list with the wheel, clicks, drags, Home, End, Page Up, Tab and keys typed ahead, around an `x`.
+  43,000 random keys, clicks and resizes across the town, the list and the help, with no panic.
+- The folder removed, renamed, replaced by a copy or by a link during play. The file replaced by
+  zeros, a folder, or a link that's good, dangling or a loop. Times in 2099, 6,000 won towns, and
+  5,000 restarts in one town.
+- Three games playing at once and killed at random, 40 times over. Five idle games, which write
+  nothing. Ctrl-Z with a resize, `bg` and `fg`. Odd arguments, pipes, and other terminals' key codes.
+
+Not tried: files that the player may not read or write, since the review ran as root.
