@@ -179,6 +179,65 @@ test "it catches up, and stops saying so, once it can save again" with scenarios
   })
 }
 
+const unread_line = "grit-sack: some saved progress couldn't be read"
+const unsaved_line = "grit-sack: the latest progress couldn't be saved"
+const way_back_to_16 = "To come back to Bakers' Summit, run: grit-sack 16"
+
+const ctrl_c = "\x03"
+const leave_screen = "\x1b[?1049l"
+
+// The lines that a game has printed since it left the screen.
+fn last_words(game: HostProcess) -> List<Text> {
+  output = game.terminal_output()
+  after = output.split_text(leave_screen).last() else panic("there's always a last part")
+  after.lines().map(line => "{line}")
+}
+
+// Town 16 just fits this window, so long as there's no warning.
+fn open_with_no_spare_row() -> HostProcess {
+  game = start_command("16", has_terminal: true)
+  game.resize(80, 23)
+  wait(1s)
+  game
+}
+
+test "a failing save is told of in a tight window, in the help, and on the way out" with scenarios {
+  at_home(() => {
+    write_file("home/.grit-sack", "mine")
+    first = open_with_no_spare_row()
+    expect screen_of(first).text.contains("This town needs a window of 79 by 24.")
+    expect screen_of(first).text.contains(unsaved)
+    quit(first)
+    expect last_words(first) == [unsaved_line, way_back_to_16]
+
+    game = open("1")
+    expect press(game, "ds?").text.contains(unsaved) and screen_of(game).text.contains("Bare ice")
+    game.type_text(ctrl_c)
+    expect game.wait_for_exit(5s) == 130 and last_words(game) == [unsaved_line]
+  })
+}
+
+test "damage is told of in a tight window, and on the way out of a tiny one" with scenarios {
+  at_home(() => {
+    first = open("1")
+    quit(first, "ds")
+    expect last_words(first).is_empty()
+
+    write_file("home/.grit-sack/progress", "rubbish")
+    second = open_with_no_spare_row()
+    expect screen_of(second).text.contains(unread)
+    second.resize(10, 2)
+    quit(second)
+    expect last_words(second) == [unread_line, way_back_to_16]
+
+    game = open()
+    shown = screen_of(game)
+    expect not shown.text.contains(unread) and not shown.text.contains(unsaved)
+    quit(game)
+    expect last_words(game) == [way_back_to_16]
+  })
+}
+
 test "a slow disk doesn't hold up the keys" with scenarios {
   at_home(() => {
     game = open("4")
