@@ -4,7 +4,9 @@ import unix
 import extra/tui
 import server/scenarios { HostProcess, start_command, wait, write_file }
 import ./helpers { at }
+import ./ledger
 import ./main
+import ./progress { Progress }
 import ./screen { Screen }
 
 fn at_home(story: fn()) {
@@ -235,6 +237,68 @@ test "damage is told of in a tight window, and on the way out of a tiny one" wit
     expect not shown.text.contains(unread) and not shown.text.contains(unsaved)
     quit(game)
     expect last_words(game) == [way_back_to_16]
+  })
+}
+
+table Trouble             | is_unread: Bool | is_unsaved: Bool {
+  nothing                 | false           | false
+  full_disk               | false           | true
+  full_disk_thats_emptied | false           | false
+  rubbish                 | true            | false
+  false_best              | true            | false
+  rubbish_on_a_full_disk  | true            | true
+}
+
+fn cause(trouble: Trouble) {
+  if trouble is :rubbish | :rubbish_on_a_full_disk {
+    write_file("home/.grit-sack/progress", "rubbish")
+  }
+
+  if trouble is :false_best {
+    var forged = Progress.new()
+    forged.add(helpers.win_of(2, "U"))
+    write_file("home/.grit-sack/progress", ledger.encode(forged))
+  }
+
+  if trouble is :full_disk | :full_disk_thats_emptied | :rubbish_on_a_full_disk {
+    scenarios.set_disk_fault(:full, optional: true)
+  }
+}
+
+test "on the way out I'm told just what went wrong, whenever it did and whatever was showing"
+    with scenarios {
+  set_time_limit(120s)
+  at_home(() => {
+    game = open("1")
+    (keys, columns, rows) = each(("", 80, 24), ("?", 80, 24), ("m", 80, 24), ("", 10, 2))
+    game.resize(columns, rows)
+    trouble = each(Trouble.all)
+    cause(trouble)
+    game.type_text("d{keys}")
+
+    // With no wait, only the last save meets the trouble.
+    if each(false, true) { wait(1s) }
+    if trouble is :full_disk_thats_emptied { scenarios.set_disk_fault(:ok) }
+    (key, exit_code) = each(("q", 0), (ctrl_c, 130))
+    game.type_text(key)
+    expect game.wait_for_exit(5s) == exit_code
+
+    var expected = List<Text>()
+    if trouble.is_unread { expected.push(unread_line) }
+    if trouble.is_unsaved { expected.push(unsaved_line) }
+    expect last_words(game) == expected
+  })
+}
+
+test "I'm told of damage that a save was putting aside just as I quit" with scenarios {
+  at_home(() => {
+    game = open("1")
+    scenarios.remove_file("home/.grit-sack/progress")
+    write_file("home/.grit-sack/progress{each("", "/inside")}", "rubbish")
+    scenarios.set_disk_fault(:slow(200ms))
+    wait(100ms * each(1..=12))
+    quit(game)
+    expect last_words(game) == [unread_line]
   })
 }
 

@@ -191,6 +191,35 @@ test "nor does a warning about the saved progress" {
     .contains("Some saved progress couldn't be read. Progress isn't being saved.")
 }
 
+fn rows_for(words: Str, columns: Size) -> Size { tui.wrap([Run { text: words }], columns).size }
+
+test "whatever is on the screen, so are the warnings, wherever there's room" {
+  set_time_limit(120s)
+  (is_damaged, is_unsaved, words) = each(
+    (true, false, "Some saved progress couldn't be read."),
+    (false, true, "Progress isn't being saved."),
+    (true, true, "Some saved progress couldn't be read. Progress isn't being saved."),
+  )
+  var player = Player(atlas.page(16))
+  player.state.hear(Contents { is_damaged }, is_unsaved, now: Moment.epoch())
+  keys = each("", "?", "m")
+  _ = player.play(keys)
+  request = "This town needs a window of 79 by 24. Enlarge it, or press q to quit."
+  for columns in [10, 20, 36, 37, 54, 64, 65, 69, 78, 79, 80] {
+    for rows in 1..=25 {
+      player.session.resize((columns, rows))
+      shown = player.look().words()
+      spare_rows = rows - rows_for(request, columns)
+      if spare_rows >= rows_for(words, columns) { expect shown.contains(words) }
+
+      // A warning doesn't crowd out the way to get the town back.
+      if keys == "" and spare_rows >= 0 {
+        expect shown.contains(request) or shown.contains("BREAD")
+      }
+    }
+  }
+}
+
 fn expect_whole_in_small_windows(edit player: Player) {
   roomy = player.play("")
   (board_columns, board_rows) = (5 * roomy.rows[0].size, 2 * roomy.rows.size)
