@@ -30,6 +30,7 @@
     play one town, the attempt that changed last is kept.
 14. No town is cleared unless I've pressed `x` twice running on its row.
 15. Clearing a town changes no other town.
+16. When I quit, I'm told if any progress couldn't be saved or read, whatever the window was showing.
 
 ## Other rules that a player would notice
 - She starts in the bakery, which counts as shelter. She needn't go back there to win.
@@ -88,6 +89,6 @@
   clearing it drops its attempt untried.
 - "Some saved progress couldn't be read." stays until I quit. "Progress isn't being saved." stays
   until a save works, which is tried again and again. They take a row of their own, so a window that
-  was only just large enough may ask to be enlarged.
-- Quitting waits up to 30 seconds if another game is in the middle of a save. If only that last save
-  fails, the game says so on its way out.
+  was only just large enough may ask to be enlarged. If there's no room for both, just that request
+  is shown.
+- Quitting waits up to 30 seconds if another game is in the middle of a save.

@@ -24,31 +24,26 @@ Options is cli.Cli { town as "TOWN" }
 // How long the program has to finish after a signal such as SIGTERM.
 const time_to_stop = 5s
 
-// The last save gets no second try, so it waits much longer behind another game's than the rest do.
-const time_for_last_turn = 30s
-
 // Runs the view until it ends, with the saver beside it.
 fn play(start: App, folder: Path?) -> (App, ui.Ending) {
-  with Saver = saver.Desk.new() {
-    (_, played) = tasks.race(
-      () => saver.run(folder),
-      () => {
-        var app = copy start
-        options = ui.Options { redraw_on: saver.news }
-        ending = ui.run(
-          edit app,
-          options,
-          (edit draft, edit provider) => with ui.View = edit provider {
-            saver.around(edit draft, (edit current) => view.show(edit current))
-          },
-        )
+  (_, played) = tasks.race(
+    () => saver.run(folder),
+    () => {
+      var app = copy start
+      options = ui.Options { redraw_on: saver.news }
+      ending = ui.run(
+        edit app,
+        options,
+        (edit draft, edit provider) => with ui.View = edit provider {
+          saver.around(edit draft, (edit current) => view.show(edit current))
+        },
+      )
 
-        (app, ending)
-      },
-    )
+      (app, ending)
+    },
+  )
 
-    played
-  }
+  played
 }
 
 // Takes over the terminal, runs the game until it ends, and then puts the terminal back.
@@ -75,15 +70,20 @@ pub fn main() -> u8 {
   options = cli.read<Options>("grit-sack") catch e { return cli.report(e) }
   folder = store.folder()
   var app = start(options.town, folder)
-  ending = run_on_screen(edit app, folder) catch e {
-    return io.report(1, "grit-sack: can't use the terminal: {e}")
+  ending = with Saver = saver.Desk.new() {
+    how = run_on_screen(edit app, folder) catch e {
+      return io.report(1, "grit-sack: can't use the terminal: {e}")
+    }
+
+    // Another game may have been played since this one's last move.
+    if how is :quit { app.note_stay() }
+    saver.finish(edit app, folder)
+    how
   }
 
-  // Another game may have been played since this one's last move.
-  if ending is :quit { app.note_stay() }
-  if saver.try_save(folder, app.memory, time_for_last_turn) is none and not app.memory.is_unsaved {
-    Log.line("grit-sack: the latest progress couldn't be saved")
-  }
+  // The screen may have had no room for these, or no time.
+  if app.memory.has_met_damage { Log.line("grit-sack: some saved progress couldn't be read") }
+  if app.memory.is_unsaved { Log.line("grit-sack: the latest progress couldn't be saved") }
 
   if app.page.number > 1 {
     Console.print("To come back to {app.page.name}, run: grit-sack {app.page.number}")

@@ -13,6 +13,9 @@ const pace = 200ms
 // How long a save waits behind another game's, before the player is told and it's tried again.
 const time_for_turn = 2s
 
+// The last save gets no second try, so it waits much longer behind another game's than the rest do.
+const time_for_last_turn = 30s
+
 // This is woken when there's something new to show.
 pub const news = tasks.Notify.new()
 
@@ -29,14 +32,10 @@ fn Desk.post(edit self, memory: Memory) {
 
 fn Desk.posted(self) -> Memory? { @posted }
 
-// `found` is none if the save failed.
-fn Desk.report(edit self, take found: Contents?) {
-  was_failing = replace(edit @is_failing, found is none)
-  if found is some(contents) {
-    @found.entries.append(contents.entries)
-    @found.is_damaged = @found.is_damaged or contents.is_damaged
-  }
-
+fn Desk.report(edit self, take found: Contents, is_failing: Bool) {
+  was_failing = replace(edit @is_failing, is_failing)
+  @found.entries.append(found.entries)
+  @found.is_damaged = @found.is_damaged or found.is_damaged
   if @is_failing != was_failing or @found != Contents {} { news.wake_all() }
 }
 
@@ -44,10 +43,14 @@ fn Desk.take_report(edit self) -> (Contents, Bool) {
   (replace(edit @found, Contents {}), @is_failing)
 }
 
-// Runs one pass of the view, with the latest news and the time, and posts what it changed.
-pub fn around(edit app: App, pass: fn(edit App)) {
+fn tell_news(edit app: App) {
   (found, is_failing) = Saver.take_report()
   app.hear(found, is_failing, Clock.now())
+}
+
+// Runs one pass of the view, with the latest news and the time, and posts what it changed.
+pub fn around(edit app: App, pass: fn(edit App)) {
+  tell_news(edit app)
   pass(edit app)
   Saver.post(app.memory)
 }
@@ -66,15 +69,24 @@ fn keep_saving(folder: Path?) {
     // This is read first, so that another game's save just after this one isn't missed.
     state = (memory.version, folder.map(it => store.stat(it)) else none)
     if state == done { continue }
-    found = try_save(folder, memory, time_for_turn)
-    done = if found is none { none } else { state }
-    Saver.report(found)
+    done = if try_save(folder, memory, time_for_turn) { state } else { none }
   }
 }
 
-// Returns what this game doesn't know yet, or none if the save failed.
-pub fn try_save(folder: Path?, memory: Memory, patience: Duration) -> Contents? {
-  var found = store.save(try folder, memory, patience) catch _ { return none }
+// Makes the last save, once `run` has ended, and tells the game of all that it hasn't heard yet.
+pub fn finish(edit app: App, folder: Path?) {
+  _ = try_save(folder, app.memory, time_for_last_turn)
+  tell_news(edit app)
+}
+
+// Reports what this game doesn't know yet, and returns whether the save worked.
+fn try_save(folder: Path?, memory: Memory, patience: Duration) -> Bool {
+  var found = Contents {}, is_saved = folder is not none
+  if folder is some(path) {
+    store.save(path, memory, edit found, patience) catch _ { is_saved = false }
+  }
+
   found.entries.retain(entry => memory.known.lacks(entry))
-  found
+  Saver.report(found, is_failing: not is_saved)
+  is_saved
 }

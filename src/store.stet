@@ -36,22 +36,21 @@ pub fn stat(folder: Path) -> io.Stat? {
   io.stat(file_in(folder)) catch _ { none }
 }
 
-// Adds this game's changes to what the file holds by now. Returns what it then holds, and whether
-// anything had to be put aside. It fails if other games' saves keep it waiting for all of
-// `patience`.
-pub fn save(folder: Path, memory: Memory, patience: Duration = forever) -> Contents {
+// Adds this game's changes to what the file holds by now, and leaves what it then holds in `found`.
+// Any damage is marked there even if it goes on to fail, since the next try may not meet it again.
+// It fails if other games' saves keep it waiting for all of `patience`.
+pub fn save(folder: Path, memory: Memory, edit found: Contents, patience: Duration = forever) {
   if not io.exists(folder) {
     file_details.make_folder(folder, 0o777) catch io.Error { reason: :exists, .. } {}
   }
 
   _lock = io.lock("{folder}/", patience)
-  var was_unreadable = false
   saved: List<u8>? = read_file(folder) catch e {
     match e.reason {
       :missing => {}
       :denied | :not_file => {
+        found.is_damaged = true
         io.rename_new(file_in(folder), "{folder}/unreadable-{Clock.now().micros()}")
-        was_unreadable = true
       }
       else => fail e
     }
@@ -59,16 +58,17 @@ pub fn save(folder: Path, memory: Memory, patience: Duration = forever) -> Conte
     none
   }
 
-  found = saved.map(bytes => ledger.decode(bytes)) else Contents {}
-  is_damaged = found.is_damaged or found.entries.any(entry => memory.rejected.has(entry))
+  held = saved.map(bytes => ledger.decode(bytes)) else Contents {}
+  is_damaged = held.is_damaged or held.entries.any(entry => memory.rejected.has(entry))
 
   // A copy is named by what's in it, so that trying again doesn't make another.
   if is_damaged and saved is some(bytes) {
+    found.is_damaged = true
     io.save("{folder}/damaged-{crc.crc64(0, bytes).hex(16)}", bytes)
   }
 
-  merged = memory.merged_with(found.entries, is_whole: saved is not none and not found.is_damaged)
+  merged = memory.merged_with(held.entries, is_whole: saved is not none and not held.is_damaged)
   text = ledger.encode(merged)
   if saved != text.bytes { io.save(file_in(folder), text) }
-  Contents { entries: merged.entries(), is_damaged: is_damaged or was_unreadable }
+  found.entries = merged.entries()
 }

@@ -35,17 +35,23 @@ fn loaded() -> Progress {
   all
 }
 
+fn save_to(folder: Path, memory: Memory) -> Contents {
+  var found = Contents {}
+  save(folder, memory, edit found)
+  found
+}
+
 fn put_aside() -> List<List<u8>> { Fs.files.filter((path, _) => path != file).values() }
 
 test "what's saved is loaded, and at first there's nothing" {
   expect load(home) == Contents {}
   game = winner_of_town_1()
-  expect not save(home, game.memory).is_damaged
+  expect not save_to(home, game.memory).is_damaged
   expect loaded() == game.memory.known and put_aside().is_empty()
 }
 
 test "a home folder that's missing isn't made" {
-  expect save("nowhere/.grit-sack", opened(1).memory) fails io.Error { reason: :missing, .. }
+  expect save_to("nowhere/.grit-sack", opened(1).memory) fails io.Error { reason: :missing, .. }
   expect not io.exists("nowhere")
 }
 
@@ -57,7 +63,7 @@ test "a save keeps what another game has saved since, and the attempt that chang
   late.step(:down)
   elsewhere.step(:left)
   for game in each([early, late, elsewhere], [elsewhere, late, early]) {
-    _ = save(home, game.memory)
+    _ = save_to(home, game.memory)
   }
 
   expect opened(1).game == late.game and opened(3).game == elsewhere.game
@@ -67,26 +73,26 @@ test "a save keeps what another game has saved since, and the attempt that chang
 test "the game that played a town doesn't bring it back once another has cleared it" {
   var player = opened(3)
   player.step(:left)
-  _ = save(home, player.memory)
+  _ = save_to(home, player.memory)
   var clearer = opened(1)
   clearer.clear(3, par: 4)
-  for game in [clearer, player] { expect not save(home, game.memory).is_damaged }
+  for game in [clearer, player] { expect not save_to(home, game.memory).is_damaged }
   expect opened(3).game.past.is_empty() and put_aside().is_empty()
 }
 
 test "a damaged file is put aside once, and mended from what the game knows" {
-  _ = save(home, winner_of_town_1().memory)
+  _ = save_to(home, winner_of_town_1().memory)
   game = opened(2)
   Fs.files[file] = copy "rubbish".bytes
-  expect load(home).is_damaged and save(home, game.memory).is_damaged
-  expect not load(home).is_damaged and not save(home, game.memory).is_damaged
+  expect load(home).is_damaged and save_to(home, game.memory).is_damaged
+  expect not load(home).is_damaged and not save_to(home, game.memory).is_damaged
   expect loaded() == game.memory.known and put_aside() == [copy "rubbish".bytes]
 }
 
 test "a file that can't be opened is moved aside" {
   Fs.files["{file}/inside"] = [7]
   game = winner_of_town_1()
-  expect load(home).is_damaged and save(home, game.memory).is_damaged
+  expect load(home).is_damaged and save_to(home, game.memory).is_damaged
   expect loaded() == game.memory.known and put_aside() == [[7]]
 }
 
@@ -97,19 +103,19 @@ test "a false best is put aside, and a game that hasn't tried it doesn't bring i
   Fs.files[file] = ledger.encode(forged).into_bytes()
   var winner = opened(18), bystander = opened(1)
   for direction in copy winner.page.puzzle.solution { winner.step(direction) }
-  expect save(home, winner.memory).is_damaged and not save(home, bystander.memory).is_damaged
+  expect save_to(home, winner.memory).is_damaged and not save_to(home, bystander.memory).is_damaged
   expect loaded().best(18) == winner.memory.known.best(18)
   expect put_aside() == [ledger.encode(forged).into_bytes()]
 }
 
 test "whatever fails during a save, no progress and no damaged line is lost" {
-  _ = save(home, winner_of_town_1().memory)
+  _ = save_to(home, winner_of_town_1().memory)
   damaged = concat(["rubbish\n", Fs.files[file]])
   io.save(file_in(home), damaged)
   var game = opened(3)
   game.step(:left)
   simulate(() => sim.with_crashes(() => {
-    _ = save(home, game.memory) catch _ {}
+    _ = save_to(home, game.memory) catch _ {}
   }))
 
   Disk.restart(Sim.below(9))

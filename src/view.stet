@@ -33,7 +33,10 @@ pub fn show(edit app: App) {
     app.is_help_open = not app.is_help_open
   }
 
-  if app.is_help_open { return help.show() }
+  if app.is_help_open {
+    show_warning(app)
+    return help.show()
+  }
 
   ui.with_size((columns, rows) => screen(app, columns, rows))
   handle_keys(edit app)
@@ -78,10 +81,10 @@ fn handle_keys(edit app: App) {
   if ui.is_pressed(:char('m')) { app.open_roster() }
 }
 
+fn rows_for(words: Str, columns: Size) -> Size { tui.wrap([Run { text: words }], columns).size }
+
 // Any remark fits in two rows, but a town's advice may take more in a narrow window.
-fn message_rows(app: App, columns: Size) -> Size {
-  max(2, tui.wrap([Run { text: app.page.advice }], columns).size)
-}
+fn message_rows(app: App, columns: Size) -> Size { max(2, rows_for(app.page.advice, columns)) }
 
 // What's wrong with the saved progress, or nothing.
 fn warning(app: App) -> Text {
@@ -92,7 +95,7 @@ fn warning(app: App) -> Text {
 }
 
 fn warning_rows(app: App, columns: Size) -> Size {
-  if warning(app).is_empty() { 0 } else { tui.wrap([Run { text: warning(app) }], columns).size }
+  if warning(app).is_empty() { 0 } else { rows_for(warning(app), columns) }
 }
 
 fn show_warning(app: App) {
@@ -107,9 +110,10 @@ fn screen(app: App, columns: Size, rows: Size) {
   if columns < needed_columns
       or rows < fixed_rows + message_rows(app, columns) + warning_rows(app, columns) {
     needed_rows = fixed_rows + message_rows(app, needed_columns) + warning_rows(app, needed_columns)
-    return ui.text(
-      "This town needs a window of {needed_columns} by {needed_rows}. Enlarge it, or press q to quit."
-    )
+    request = "This town needs a window of {needed_columns} by {needed_rows}. Enlarge it, or press q to quit."
+    ui.text(request)
+    if rows >= rows_for(request, columns) + warning_rows(app, columns) { show_warning(app) }
+    return
   }
 
   ui.label(

@@ -191,7 +191,7 @@ test "nor does a warning about the saved progress" {
     .contains("Some saved progress couldn't be read. Progress isn't being saved.")
 }
 
-fn rows_for(words: Str, columns: Size) -> Size { tui.wrap([Run { text: words }], columns).size }
+fn height_of(words: Str, columns: Size) -> Size { tui.wrap([Run { text: words }], columns).size }
 
 test "whatever is on the screen, so are the warnings, wherever there's room" {
   set_time_limit(120s)
@@ -209,8 +209,8 @@ test "whatever is on the screen, so are the warnings, wherever there's room" {
     for rows in 1..=25 {
       player.session.resize((columns, rows))
       shown = player.look().words()
-      spare_rows = rows - rows_for(request, columns)
-      if spare_rows >= rows_for(words, columns) { expect shown.contains(words) }
+      spare_rows = rows - height_of(request, columns)
+      if spare_rows >= height_of(words, columns) { expect shown.contains(words) }
 
       // A warning doesn't crowd out the way to get the town back.
       if keys == "" and spare_rows >= 0 {
