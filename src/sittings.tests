@@ -422,6 +422,36 @@ test "a kill, a power cut or a failing disk during a save damages nothing" with 
   })
 }
 
+// Types the keys together with Ctrl-Z. The simulated machine has no shell, and lets the game go
+// straight on, so this stops it as soon as it has left the screen.
+fn suspend(game: HostProcess, keys: Str = "") {
+  times_left = game.terminal_output().count(leave_screen)
+  deadline = Clock.monotonic() + 5s
+  game.type_text("{keys}\x1a")
+  while game.terminal_output().count(leave_screen) == times_left {
+    expect Clock.monotonic() < deadline
+    wait(5ms)
+  }
+
+  game.signal(:stop)
+}
+
+test "a win just before Ctrl-Z survives a kill" with scenarios {
+  at_home(() => {
+    first = open("1")
+    first.type_text("d")
+    wait(1s)
+    suspend(first, "s")
+    first.signal(:kill)
+
+    game = open()
+    shown = screen_of(game)
+    expect shown.message.starts_with("Warm bread") and shown.best() == "2 ★"
+    expect not shown.text.contains(unread) and not shown.text.contains(unsaved)
+    quit(game)
+  })
+}
+
 const up = "\x1b[A"
 const down = "\x1b[B"
 

@@ -10,9 +10,24 @@ pub type Session { child: exec.Child, screen: tui.Pane }
 // Returns once the town is drawn.
 pub fn Session.new(town: Int? = none) -> Session {
   program = settings.program("PROGRAM") else panic("PROGRAM isn't set")
+  var session = start(if town is some(number) { "{program} {number}" } else { "{program}" })
+  session.wait_for("BREAD")
+  session
+}
+
+// Starts the game as a job of an interactive shell, without which Ctrl-Z couldn't stop it.
+pub fn Session.from_shell(town: Int) -> Session {
+  var session = start("sh -i")
+  session.send("\"$PROGRAM\" {town}\r")
+  session.wait_for("BREAD")
+  session
+}
+
+fn start(command: exec.Command) -> Session {
   options = exec.Start {
     input: :terminal,
     output: :terminal,
+    error: :terminal,
     rows: 24,
     columns: 80,
     input_permit: exec.any_input(),
@@ -20,11 +35,8 @@ pub fn Session.new(town: Int? = none) -> Session {
     settings: [exec.EnvVar { name: "HOME", value: "." }],
   }
 
-  command: exec.Command = if town is some(number) { "{program} {number}" } else { "{program}" }
   :started(child) = exec.start(command, options) else panic("it didn't start")
-  var session = Session { child, screen: tui.Pane.new(80, 24, 0) }
-  session.wait_for("BREAD")
-  session
+  Session { child, screen: tui.Pane.new(80, 24, 0) }
 }
 
 pub fn Session.send(self, keys: Str) {
@@ -38,6 +50,11 @@ pub fn Session.wait_for(edit self, text: Str) {
     output = tasks.limit_waits(10s, () => terminal.next()) catch _ { none }
     _ = @screen.push(output else panic("it didn't show {text}, but {@screen.frame(0).text()}"))
   }
+}
+
+pub fn Session.expect_no_warning(self) {
+  shown = @screen.frame(0).text()
+  if shown.contains("rogress") { panic("there's a warning in {shown}") }
 }
 
 pub fn Session.quit(self) {
