@@ -1,13 +1,15 @@
 // These tests run whole games, one after another or at once, on a simulated machine that starts
 // with an empty home folder.
+import io
 import unix
 import extra/tui
 import server/scenarios { HostProcess, start_command, wait, write_file }
+import ./atlas
 import ./helpers { at }
 import ./ledger
 import ./main
 import ./progress { Progress }
-import ./screen { Screen }
+import ./screen { Player, Screen }
 
 fn at_home(story: fn()) {
   scenarios.run(
@@ -448,6 +450,89 @@ test "a win just before Ctrl-Z survives a kill" with scenarios {
     shown = screen_of(game)
     expect shown.message.starts_with("Warm bread") and shown.best() == "2 ★"
     expect not shown.text.contains(unread) and not shown.text.contains(unsaved)
+    quit(game)
+  })
+}
+
+fn saved_progress() -> Progress {
+  var all = Progress.new()
+  saved = scenarios.read_file_bytes("home/.grit-sack/progress") else []
+  for entry in ledger.decode(saved).entries { all.add(entry) }
+  all
+}
+
+type Letter = w | a | s | d | u | r | t | n | p | m | x
+
+test "whatever I did before Ctrl-Z is saved by the time that the shell is back" (
+  letters: List<Letter>,
+  pause_ms: u8,
+  has_help_open: Bool,
+) with scenarios {
+  set_time_limit(120s)
+  keys = letters.first_items(12).map(letter => letter.name).join("")
+  var model = Player(atlas.page(1))
+  _ = model.play(keys)
+  at_home(() => {
+    game = open("1")
+    game.type_text(if has_help_open { "{keys}?" } else { keys })
+    wait(Duration.from_ms(pause_ms))
+    suspend(game)
+    game.signal(:kill)
+
+    (saved, expected) = (saved_progress(), model.state.memory.known)
+    expect saved.last_stay?.town == model.state.page.number
+    for town in 1..=13 {
+      expect saved.play(town)?.present == expected.play(town)?.present
+      expect saved.play(town)?.abandoned == expected.play(town)?.abandoned
+      expect saved.best(town) == expected.best(town)
+    }
+  })
+}
+
+// Runs `story` as if another game had been stopped in the middle of a save.
+fn during_anothers_save(story: fn()) {
+  scenarios.main_host().run_function(() => {
+    _lock = io.lock("home/.grit-sack/") catch e { panic("{e}") }
+    story()
+  })
+}
+
+fn expect_warning_after_suspending(game: HostProcess) {
+  suspend(game, "w")
+  game.signal(:cont)
+  wait(50ms)
+  expect screen_of(game).has_moves(4, 1) and screen_of(game).text.contains(unsaved)
+}
+
+test "if it can't be saved, Ctrl-Z still suspends, and I'm warned when I come back" with scenarios {
+  at_home(() => {
+    game = open("4")
+    match each<scenarios.DiskFault?>(:full, :error, none) {
+      some(fault) => {
+        scenarios.set_disk_fault(fault, checks_next_run: false)
+        expect_warning_after_suspending(game)
+        scenarios.set_disk_fault(:ok)
+      }
+      none => during_anothers_save(() => expect_warning_after_suspending(game))
+    }
+
+    expect not press(game, "a").text.contains(unsaved)
+    expect saved_progress().play(4)?.present.moves.size == 2
+    quit(game)
+  })
+}
+
+test "Ctrl-Z waits its turn behind another game's save" with scenarios {
+  at_home(() => {
+    game = open("4")
+    during_anothers_save(() => {
+      game.type_text("w\x1a")
+      wait(2.5s)
+      expect not game.terminal_output().contains(leave_screen)
+    })
+
+    expect scenarios.becomes_true(1s, () => game.terminal_output().contains(leave_screen))
+    expect saved_progress().play(4)?.present.moves.size == 1
     quit(game)
   })
 }
