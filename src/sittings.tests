@@ -522,6 +522,15 @@ test "if it can't be saved, Ctrl-Z still suspends, and I'm warned when I come ba
   })
 }
 
+test "Ctrl-Z suspends even if there's nowhere to save" with scenarios {
+  at_home(() => {
+    write_file("home/.grit-sack", "mine")
+    game = open("4")
+    expect_warning_after_suspending(game)
+    quit(game)
+  })
+}
+
 test "Ctrl-Z waits its turn behind another game's save" with scenarios {
   at_home(() => {
     game = open("4")
@@ -534,6 +543,30 @@ test "Ctrl-Z waits its turn behind another game's save" with scenarios {
     expect scenarios.becomes_true(1s, () => game.terminal_output().contains(leave_screen))
     expect saved_progress().play(4)?.present.moves.size == 1
     quit(game)
+  })
+}
+
+test "a game that's suspended during a save doesn't hold up another" with scenarios {
+  at_home(() => {
+    first = open("4")
+    scenarios.set_disk_fault(:slow(300ms))
+    first.type_text("w")
+    wait(400ms)
+    suspend(first)
+    scenarios.set_disk_fault(:ok)
+
+    second = open("1")
+    expect not press(second, "ds").text.contains(unsaved)
+    second.type_text("q")
+    expect second.wait_for_exit(1s) == 0 and last_words(second).is_empty()
+    third = open("1")
+    expect screen_of(third).best() == "2 ★"
+    quit(third)
+
+    first.signal(:cont)
+    wait(50ms)
+    expect screen_of(first).has_moves(4, 1) and not screen_of(first).text.contains(unsaved)
+    quit(first)
   })
 }
 

@@ -2,9 +2,8 @@
 import io
 import tasks
 import /src/atlas
-import /src/grid { Direction }
 import /src/ledger
-import /src/progress { Attempt, Play, Progress, Win }
+import ./many_towns
 import ./session { Session }
 import ./walks
 
@@ -22,24 +21,11 @@ fn check_kill_during_tip() {
   game.quit()
 }
 
-// Each of 200 later towns has a best and 50 restarts. They aren't opened, so the moves needn't fit.
-fn save_many_towns() {
-  var played = Progress.new()
-  attempt = Attempt { moves: List.filled(20, Direction.up) }
-  for town in atlas.tour_size + 1..=atlas.tour_size + 200 {
-    abandoned = List.filled(50, attempt)
-    played.add(:play(Frozen.of(Play { town, par: 20, abandoned, changed_at: Clock.now() })))
-    played.add(:win(Win { town, par: 20, moves: copy attempt.moves, has_star: true }))
-  }
-
-  io.save(".grit-sack/progress", ledger.encode(played))
-}
-
 // This takes a few hundredths of a second. Building the towns would take more than ten seconds.
 const max_time_to_list = 1s
 
 fn check_many_towns() {
-  save_many_towns()
+  many_towns.save()
   start = Clock.monotonic()
   var game = Session(1)
   game.send("dsm")
@@ -53,7 +39,7 @@ fn check_many_towns() {
 const max_time_to_clear = 5s
 
 fn check_clearing_many_towns() {
-  save_many_towns()
+  many_towns.save()
   var game = Session(atlas.tour_size)
   start = Clock.monotonic()
   game.send("m" + "sxx".repeat(200) + "\x1b[Hx")

@@ -1,5 +1,7 @@
 // Checks Ctrl-Z under a real shell, since the simulated machine has none.
+import io
 import tasks
+import ./many_towns
 import ./session { Session }
 
 const ctrl_z = "\x1a"
@@ -29,4 +31,42 @@ fn check_win_before_suspending() {
   game.quit()
 }
 
-fn main() { check_win_before_suspending() }
+fn is_anyone_saving() -> Bool {
+  _lock = io.lock(".grit-sack/", 0s) catch io.Error { reason: :busy, .. } { return true }
+  false
+}
+
+// The large file makes a save last long enough to be caught in the middle.
+fn check_suspending_during_save() {
+  many_towns.save()
+  var job = Session.from_shell(4)
+  _ = tasks.sleep(1s)
+  job.send("w")
+  for _ in 0..1000 {
+    if is_anyone_saving() { break }
+    _ = tasks.sleep(1ms)
+  }
+
+  suspend(edit job, "")
+  if is_anyone_saving() { panic("a suspended game is holding up the others") }
+
+  var second = Session(1)
+  second.send("ds")
+  second.wait_for("Warm bread")
+  second.expect_no_warning()
+  second.quit()
+  var third = Session(1)
+  third.wait_for("Best: 2 ★")
+  third.quit()
+
+  job.send("fg\r")
+  job.wait_for("Moves: 1 ")
+  job.expect_no_warning()
+  job.send("q")
+  job.wait_for("To come back to Brake Street")
+}
+
+fn main() {
+  check_win_before_suspending()
+  check_suspending_during_save()
+}
