@@ -570,6 +570,45 @@ test "a game that's suspended during a save doesn't hold up another" with scenar
   })
 }
 
+fn is_anyone_saving() -> Bool {
+  scenarios.main_host().run_function(() => {
+    _lock = io.lock("home/.grit-sack/", 0s) catch e { return e.reason is :busy }
+    false
+  })
+}
+
+test "whenever Ctrl-Z comes, on any disk, others can save, and my move is saved or I'm warned"
+    with scenarios {
+  set_time_limit(120s)
+  at_home(() => {
+    game = open("4")
+    (sync_time, hangs) = each((0ms, false), (150ms, false), (900ms, false), (150ms, true))
+    pause = 50ms * each(0..10)
+    for key, moves in Map.of_pairs([("w", 1), ("u", 0)]) {
+      scenarios.set_disk_fault(:slow(sync_time), optional: true)
+      game.type_text(key)
+      wait(pause)
+      if hangs {
+        scenarios.set_disk_fault(:stalled("home/.grit-sack"), optional: true)
+      }
+
+      suspend(game)
+      scenarios.set_disk_fault(:ok)
+      expect not is_anyone_saving()
+      is_saved = saved_progress().play(4)?.present.moves.size == moves
+
+      game.signal(:cont)
+      wait(50ms)
+      is_warned = screen_of(game).text.contains(unsaved)
+      expect (is_saved or is_warned) and (hangs or not is_warned)
+      wait(1s)
+      expect saved_progress().play(4)?.present.moves.size == moves
+    }
+
+    quit(game)
+  })
+}
+
 const up = "\x1b[A"
 const down = "\x1b[B"
 
