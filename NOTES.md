@@ -31,6 +31,7 @@
 14. No town is cleared unless I've pressed `x` twice running on its row.
 15. Clearing a town changes no other town.
 16. When I quit, I'm told if any progress couldn't be saved or read, whatever the window was showing.
+17. Ctrl-Z never costs progress, in that game or another.
 
 ## Other rules that a player would notice
 - She starts in the bakery, which counts as shelter. She needn't go back there to win.
@@ -91,4 +92,5 @@
   until a save works, which is tried again and again. They take a row of their own, so a window that
   was only just large enough may ask to be enlarged. If there's no room for both, just that request
   is shown.
-- Quitting waits up to 30 seconds if another game is in the middle of a save.
+- Quitting waits up to 30 seconds if another game is in the middle of a save. Ctrl-Z waits up to
+  three, for that and the disk together, and not at all if everything is saved already.

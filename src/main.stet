@@ -24,6 +24,17 @@ Options is cli.Cli { town as "TOWN" }
 // How long the program has to finish after a signal such as SIGTERM.
 const time_to_stop = 5s
 
+// The terminal, except that Ctrl-Z doesn't suspend the game until the saver is ready.
+type SavingScreen {}
+
+SavingScreen is ScreenIo {
+  forward size, palette, is_full_screen, hold, release, draw, write, read, wait_for_resize
+
+  fn suspend(self) -> ScreenIo.suspend {
+    saver.rest_during(() => ScreenIo.suspend()) else :canceled
+  }
+}
+
 // Runs the view until it ends, with the saver beside it.
 fn play(start: App, folder: Path?) -> (App, ui.Ending) {
   (_, played) = tasks.race(
@@ -31,13 +42,11 @@ fn play(start: App, folder: Path?) -> (App, ui.Ending) {
     () => {
       var app = copy start
       options = ui.Options { redraw_on: saver.news }
-      ending = ui.run(
-        edit app,
-        options,
-        (edit draft, edit provider) => with ui.View = edit provider {
+      ending = with ScreenIo = SavingScreen {} {
+        ui.run(edit app, options, (edit draft, edit provider) => with ui.View = edit provider {
           saver.around(edit draft, (edit current) => view.show(edit current))
-        },
-      )
+        })
+      }
 
       (app, ending)
     },

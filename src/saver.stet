@@ -16,13 +16,28 @@ const time_for_turn = 2s
 // The last save gets no second try, so it waits much longer behind another game's than the rest do.
 const time_for_last_turn = 30s
 
+// How long the save before Ctrl-Z may take in all. The game has to be suspended within five
+// seconds, and a tip may have kept the key waiting for two of those.
+const time_to_wind_up = 3s
+
 // This is woken when there's something new to show.
 pub const news = tasks.Notify.new()
 
-// What the game and the saver leave for each other.
-pub type Desk { posted: Memory? = none, found: Contents = Contents {}, is_failing: Bool = false }
+// The game moves the saver from `working` to `winding_up`, and later back from `resting`. While
+// it's resting it holds no lock, so the game can be suspended without holding up another.
+type Phase = working | winding_up | resting
 
-pub locked port Saver = Desk { post, posted, report, take_report }
+const phase_changed = tasks.Notify.new()
+
+// What the game and the saver leave for each other.
+pub type Desk {
+  posted: Memory? = none,
+  found: Contents = Contents {},
+  is_failing: Bool = false,
+  phase: Phase = :working,
+}
+
+pub locked port Saver = Desk { post, posted, report, take_report, phase, set_phase }
 
 pub fn Desk.new() -> Desk { Desk {} }
 
@@ -43,6 +58,13 @@ fn Desk.take_report(edit self) -> (Contents, Bool) {
   (replace(edit @found, Contents {}), @is_failing)
 }
 
+fn Desk.phase(self) -> Phase { @phase }
+
+fn Desk.set_phase(edit self, phase: Phase) {
+  @phase = phase
+  phase_changed.wake_all()
+}
+
 fn tell_news(edit app: App) {
   (found, is_failing) = Saver.take_report()
   app.hear(found, is_failing, Clock.now())
@@ -61,15 +83,44 @@ pub fn run(folder: Path?) {
   cores.each(2, core => if core == 1 { keep_saving(folder) })
 }
 
-fn keep_saving(folder: Path?) {
-  var done: (Int, system.Stat?)? = none
-  while tasks.sleep(pace) is :woke {
-    memory = Saver.posted() else continue
+// Has the saver try once more to save what was posted, and keeps it at rest during `suspend`. If
+// the task is canceled first, it returns none without calling that.
+pub fn rest_during<R: Owned>(suspend: fn() -> R) -> R? {
+  Saver.set_phase(:winding_up)
+  if not phase_changed.wait_until(() => Saver.phase() is :resting) { return none }
+  outcome = suspend()
+  Saver.set_phase(:working)
+  outcome
+}
 
+// What a save began from. While neither changes, there's nothing to save or to read.
+data Mark { version: Int, file: system.Stat? }
+
+fn keep_saving(folder: Path?) {
+  var done: Mark? = none
+  loop {
+    tasks.cancel_when(
+      () => while tasks.sleep(pace) is :woke { done = catch_up(folder, done, time_for_turn) },
+      () => _ = phase_changed.wait_until(() => Saver.phase() is :winding_up),
+    )
+
+    if tasks.is_canceled() { return }
+    done = tasks.limit_waits(time_to_wind_up, () => catch_up(folder, done, forever))
+    Saver.set_phase(:resting)
+    _ = phase_changed.wait_until(() => Saver.phase() is not :resting)
+  }
+}
+
+// Saves if anything has changed since `done`, and returns none if that fails. A cancel or a time
+// limit ends it at once and frees the folder's lock, even if the disk is slow to answer.
+fn catch_up(folder: Path?, done: Mark?, patience: Duration) -> Mark? {
+  memory = try Saver.posted()
+  cores.without_blocking(() => {
     // This is read first, so that another game's save just after this one isn't missed.
-    state = (memory.version, folder.map(it => store.stat(it)) else none)
-    if state == done { continue }
-    done = if try_save(folder, memory, time_for_turn) { state } else { none }
+    mark = Mark { version: memory.version, file: folder.map(it => store.stat(it)) else none }
+    if mark == done or try_save(folder, memory, patience) { some(mark) } else { none }
+  }) catch _ {
+    none
   }
 }
 
