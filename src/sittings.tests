@@ -358,6 +358,49 @@ test "if both play one town, the attempt that changed last is kept, whoever quit
   })
 }
 
+test "a tip in a second window doesn't replace my attempt, or cost it a star" with scenarios {
+  set_time_limit(120s)
+  at_home(() => {
+    (player, asker) = (open("3"), open("3"))
+    player.type_text("aw")
+    wait(each(0s, 2s))
+    asker.type_text(each("t", "tr"))
+    wait(each(10ms, 1s))
+    for closing in each([player, asker], [asker, player]) { quit(closing) }
+
+    game = open()
+    expect screen_of(game).has_moves(3, 2) and press(game, "ds").best() == "4 ★"
+    quit(game)
+  })
+}
+
+test "a move after that tip makes its attempt the latest, and the tip counts" with scenarios {
+  at_home(() => {
+    (player, asker) = (open("3"), open("3"))
+    _ = press(player, "aw")
+    _ = press(asker, "ta")
+    for closing in each([player, asker], [asker, player]) { quit(closing) }
+
+    game = open()
+    expect screen_of(game).has_moves(3, 1) and press(game, "wds").best() == "4"
+    quit(game)
+  })
+}
+
+test "a tip in a second window counts if that shows the latest attempt" with scenarios {
+  at_home(() => {
+    player = open("3")
+    _ = press(player, "aw")
+    asker = open("3")
+    expect press(asker, "t").has_moves(3, 2)
+    for closing in each([player, asker], [asker, player]) { quit(closing) }
+
+    game = open()
+    expect screen_of(game).has_moves(3, 2) and press(game, "ds").best() == "4"
+    quit(game)
+  })
+}
+
 test "a game finds a town as another left it, and the last to be quit gives the last town"
     with scenarios {
   at_home(() => {
