@@ -97,6 +97,17 @@ spec fn App.follows(self, before: App) -> Bool {
     }
 }
 
+// Whether every town's remembered moves and restarts are just as they were.
+spec fn App.keeps_moves_of(self, before: App) -> Bool {
+  every town: TownNumber {
+    if before.memory.known.play(town) is some(earlier) {
+      @memory.known.play(town) is some(play)
+        and play.present.moves == earlier.present.moves
+        and play.abandoned == earlier.abandoned
+    }
+  }
+}
+
 // Whether this attempt has been counted as a win, which adds a star just when it's in par with no
 // tip.
 spec fn App.has_scored_since(self, before: Memory) -> Bool {
@@ -348,7 +359,7 @@ pub fn App.restart(edit self) {
 
   // No attempt is lost, and a restart with no moves made is no step for undo.
   claim if (old @game).past.is_empty() {
-    @game == old @game and @abandoned == old @abandoned
+    @game == old @game and @abandoned == old @abandoned and @keeps_moves_of(old self)
   } else {
     @abandoned
       == old @abandoned + [Frozen.of(Abandoned { game: old @game, is_tipped: old @is_tipped })]
@@ -381,6 +392,9 @@ pub fn undo_restores_attempt(app: App, is_pressed_twice: Bool) -> Bool {
 
 pub fn App.give_hint(edit self) {
   claim @follows(old self)
+
+  // A tip loses no move, even one that another game has made.
+  claim @keeps_moves_of(old self)
 
   claim @game == old @game and @abandoned == old @abandoned
   claim @is_tipped == (old @is_tipped or not @game.is_won())

@@ -2,8 +2,9 @@ import sim
 import system { FakeDisk }
 import ./app { App }
 import ./atlas
+import ./grid { Direction }
 import ./helpers { win_of }
-import ./progress { Progress }
+import ./progress { Abandoned, Progress }
 
 fn disk_with_home() -> FakeDisk {
   var disk = FakeDisk.new()
@@ -78,6 +79,73 @@ test "the game that played a town doesn't bring it back once another has cleared
   clearer.clear(3, par: 4)
   for game in [clearer, player] { expect not save_to(home, game.memory).is_damaged }
   expect opened(3).game.past.is_empty() and put_aside().is_empty()
+}
+
+type Deed = slide(Direction) | undo | restart | tip | clear | save | come_back
+
+fn attempts_of(game: App) -> (List<Frozen<Abandoned>>, List<Direction>) {
+  (game.abandoned, game.game.moves)
+}
+
+fn save_and_hear(edit game: App) {
+  game.hear(save_to(home, game.memory), is_unsaved: false, now: game.memory.now)
+}
+
+// The model keeps a copy of the window whose attempt is the latest, and which windows show that.
+test "whatever two games do in a town, its last move, undo, restart or clearing is kept" (
+  deeds: List<(Bool, Deed)>,
+  is_saved_in_reverse: Bool,
+) {
+  set_time_limit(120s)
+  var games = [opened(3), opened(3)], latest = opened(3), shows_latest = [true, true]
+  for second, (is_other, deed) in deeds.first_items(30) {
+    window = if is_other { 1 } else { 0 }
+    if deed is :come_back { save_and_hear(edit games[1 - window]) }
+    edit game = games[window]
+    before = copy game
+    game.hear(Contents {}, is_unsaved: false, now: Moment.from_seconds(second))
+    match deed {
+      :slide(direction) => game.step(direction)
+      :undo => game.undo()
+      :restart => game.restart()
+      :tip => game.give_hint()
+      :clear => game.clear(3, par: 4)
+      :save => save_and_hear(edit game)
+      :come_back => {
+        save_and_hear(edit game)
+        game = App.resume(atlas.page(3), game.memory)
+      }
+    }
+
+    if deed is :come_back {
+      expect attempts_of(game) == attempts_of(latest) and game.is_tipped == latest.is_tipped
+      shows_latest[window] = true
+    } else if deed is :clear or attempts_of(game) != attempts_of(before) {
+      latest = game
+      shows_latest = [window == 0, window == 1]
+    } else if game.is_tipped != before.is_tipped and shows_latest[window] {
+      latest = game
+    }
+  }
+
+  if is_saved_in_reverse { games.reverse() }
+  for game in games { _ = save_to(home, game.memory) }
+  expect attempts_of(opened(3)) == attempts_of(latest) and opened(3).is_tipped == latest.is_tipped
+}
+
+test "a tip loses no move, even if the clock has stopped" {
+  var player = opened(3), asker = opened(3)
+  if each(false, true) { asker.step(:up) }
+  player.step(:left)
+  save_and_hear(edit player)
+  if each(false, true) { save_and_hear(edit asker) }
+  for _ in 0..each(1, 3) {
+    asker.give_hint()
+    if asker.game.past.is_empty() { asker.restart() }
+  }
+
+  save_and_hear(edit asker)
+  expect opened(3).game == player.game and not opened(3).is_tipped
 }
 
 test "a damaged file is put aside once, and mended from what the game knows" {
