@@ -32,6 +32,7 @@
 15. Clearing a town changes no other town.
 16. When I quit, I'm told if any progress couldn't be saved or read, whatever the window was showing.
 17. Ctrl-Z never costs progress, in that game or another.
+18. Asking for a tip never loses a move that I made in any window.
 
 ## Other rules that a player would notice
 - She starts in the bakery, which counts as shelter. She needn't go back there to win.
@@ -78,8 +79,9 @@
 - Any key but `x` drops the question about clearing, even one that does nothing in the list. So does
   choosing another row with the mouse. After a clearing, the next `x` asks afresh. A key whose code
   isn't recognized, such as the keypad's 5 without Num Lock, never reaches the game, so doesn't count.
-- A move, an undo, a restart, a first tip or a clearing changes an attempt, even if the cleared town
-  was new. Looking at a town doesn't.
+- A move, an undo, a restart with moves or a clearing changes an attempt, even if the cleared town
+  was new. Looking at a town doesn't, and nor does giving a tip or wiping one out. If two windows
+  show the latest attempt and do those, the later of them says whether it has a tip.
 - A game learns of another's progress within a second, but doesn't change the attempt that's on the
   screen. The town that I was last in is where I last arrived, played or pressed `q`, in any game.
   A clearing is none of those.

@@ -18,6 +18,9 @@ pub type App {
   // The attempts at this town that were restarted, earliest first. They're frozen, since the whole
   // state is copied for each key and each frame.
   pub readonly abandoned: List<Frozen<Abandoned>> = [],
+  // When this attempt last changed, other than by a tip. The memory has a later time once it has
+  // heard of another game's change to this town.
+  changed_at: Moment? = none,
   pub readonly neighbors: List<Neighbor>,
   // A move is made at once, and shown afterward. These are the squares that she's yet to be shown
   // sliding over, beginning with the one that she's shown on.
@@ -83,17 +86,46 @@ spec fn App.is_remembered_by(self, memory: Memory) -> Bool {
     and play.value.describes_restarts(@page.puzzle, @abandoned)
 }
 
+// Whether the attempt on the screen is the latest that this game knows of.
+spec fn App.is_up_to_date(self) -> Bool {
+  @changed_at == @memory.changed_at(@page.number) and match @memory.known.play(@page.number) {
+    some(play) => @game.is_played_by(@page.puzzle, play.present.moves)
+      and play.value.describes_restarts(@page.puzzle, @abandoned)
+    none => @game.past.is_empty() and @abandoned.is_empty()
+  }
+}
+
 spec fn App.has_attempt_of(self, other: App) -> Bool {
   @game == other.game and @is_tipped == other.is_tipped and @abandoned == other.abandoned
 }
 
-// What every key in a town has to do: remember any change to the attempt, leave the other towns'
-// attempts alone, and keep every score.
+// What every key in a town has to do: leave the other towns' attempts alone, and keep every score.
+spec fn App.keeps_the_rest_of(self, before: App) -> Bool {
+  @memory.known.keeps_scores_of(before.memory.known) and every town: TownNumber {
+    town == @page.number or @memory.known.play(town) == before.memory.known.play(town)
+  }
+}
+
+spec fn App.is_unchanged_since(self, before: App) -> Bool {
+  @has_attempt_of(before) and @changed_at == before.changed_at and @memory == before.memory
+}
+
+// A move, an undo or a restart that changes the attempt makes it the latest, and it's remembered.
 spec fn App.follows(self, before: App) -> Bool {
-  @memory.known.keeps_scores_of(before.memory.known)
-    and (@is_remembered_by(@memory) or (@has_attempt_of(before) and @memory == before.memory))
-    and every town: TownNumber {
-      town == @page.number or @memory.known.play(town) == before.memory.known.play(town)
+  @keeps_the_rest_of(before)
+    and ((@is_remembered_by(@memory) and @is_up_to_date()) or @is_unchanged_since(before))
+}
+
+// Giving a tip or wiping one out is remembered if the attempt is the latest. It never makes it the
+// latest, and leaves alone one that another game has changed since.
+spec fn App.follows_by_tip(self, before: App) -> Bool {
+  @keeps_the_rest_of(before)
+    and @changed_at == before.changed_at
+    and @memory.changed_at(@page.number) == before.memory.changed_at(@page.number)
+    and if before.is_up_to_date() {
+      (@is_remembered_by(@memory) and @is_up_to_date()) or @is_unchanged_since(before)
+    } else if before.changed_at != before.memory.changed_at(@page.number) {
+      @memory.known.play(@page.number) == before.memory.known.play(@page.number)
     }
 }
 
@@ -101,9 +133,7 @@ spec fn App.follows(self, before: App) -> Bool {
 spec fn App.keeps_moves_of(self, before: App) -> Bool {
   every town: TownNumber {
     if before.memory.known.play(town) is some(earlier) {
-      @memory.known.play(town) is some(play)
-        and play.present.moves == earlier.present.moves
-        and play.abandoned == earlier.abandoned
+      @memory.known.play(town) is some(play) and play.value.has_moves_of(earlier.value)
     }
   }
 }
@@ -120,7 +150,7 @@ spec fn App.has_scored_since(self, before: Memory) -> Bool {
 
 // Comes back to a town as it was left, with everyone at rest.
 pub fn App.resume(take page: Page, take memory: Memory) -> App {
-  claim result.page == old page and not result.is_gliding()
+  claim result.page == old page and not result.is_gliding() and result.is_up_to_date()
   claim every left: App {
     if left.page == old page and left.is_remembered_by(old memory) { result.has_attempt_of(left) }
   }
@@ -142,6 +172,7 @@ pub fn App.resume(take page: Page, take memory: Memory) -> App {
     page,
     is_tipped,
     abandoned,
+    changed_at: play.changed_at,
     neighbors: neighbors.settled(played),
     game: played,
     memory,
@@ -151,19 +182,29 @@ pub fn App.resume(take page: Page, take memory: Memory) -> App {
   resumed
 }
 
-// Call this after each change to the attempt, and at no other time, or it could replace a later
-// attempt from another game.
+// Call this after each change to the attempt's moves or restarts, and at no other time, or it could
+// replace a later attempt from another game.
 fn App.remember(edit self) {
-  claim @is_remembered_by(@memory) and @follows(old self)
+  claim @is_remembered_by(@memory) and @is_up_to_date() and @keeps_the_rest_of(old self)
   claim if @game.is_won() { @has_scored_since(old @memory) }
-  claim identical(self, App { ..old self, memory: @memory })
+  claim identical(self, App { ..old self, memory: @memory, changed_at: @changed_at })
 
   @memory.note_play(
     @page,
     @abandoned.map(it => Attempt { moves: it.game.moves, is_tipped: it.is_tipped }),
     Attempt { moves: @game.moves, is_tipped: @is_tipped },
   )
+  @changed_at = @memory.changed_at(@page.number)
   @score_any_win()
+}
+
+fn App.set_tipped(edit self, is_tipped: Bool) {
+  claim @follows_by_tip(old self) and @keeps_moves_of(old self)
+  claim identical(self, App { ..old self, is_tipped, memory: @memory })
+
+  if @is_tipped == is_tipped { return }
+  @is_tipped = is_tipped
+  @memory.note_tip(@page, @changed_at, is_tipped)
 }
 
 // A win that's come back to counts again, which mends a best that was lost to damage.
@@ -202,7 +243,11 @@ spec fn App.has_no_attempt_in(self, town: TownNumber) -> Bool {
     and play.present.moves.is_empty()
     and not play.present.is_tipped
     and if town == @page.number {
-      @game.past.is_empty() and @abandoned.is_empty() and not @is_tipped and not @is_gliding()
+      @game.past.is_empty()
+        and @abandoned.is_empty()
+        and not @is_tipped
+        and not @is_gliding()
+        and @is_up_to_date()
     }
 }
 
@@ -251,7 +296,10 @@ pub fn App.clear(edit self, town: TownNumber, par: Size) {
   claim @roster == old @roster
 
   @memory.note_clearing(town, par)
-  if town == @page.number { self = App { ..App.new(@page, @memory), roster: @roster } }
+  if town == @page.number {
+    changed_at = @memory.changed_at(town)
+    self = App { ..App.new(@page, @memory), changed_at, roster: @roster }
+  }
 }
 
 fn App.turn_to(edit self, number: TownNumber) { self = App.resume(atlas.page(number), @memory) }
@@ -353,7 +401,7 @@ pub fn App.undo(edit self) {
 }
 
 pub fn App.restart(edit self) {
-  claim @follows(old self)
+  claim if (old @game).past.is_empty() { @follows_by_tip(old self) } else { @follows(old self) }
 
   claim @page == old @page and @game.past.is_empty() and not @is_gliding() and not @is_tipped
 
@@ -367,13 +415,14 @@ pub fn App.restart(edit self) {
 
   var abandoned = copy @abandoned
   has_moves = not @game.past.is_empty()
-  is_change = has_moves or @is_tipped
   if has_moves {
     abandoned.push(Frozen.of(Abandoned { game: @game, is_tipped: @is_tipped }))
+  } else {
+    @set_tipped(false)
   }
 
-  self = App { ..App.new(@page, @memory), abandoned }
-  if is_change { @remember() }
+  self = App { ..App.new(@page, @memory), abandoned, changed_at: @changed_at }
+  if has_moves { @remember() }
 }
 
 // Undo after a restart restores the whole game with its moves, even if r was pressed twice.
@@ -391,7 +440,7 @@ pub fn undo_restores_attempt(app: App, is_pressed_twice: Bool) -> Bool {
 }
 
 pub fn App.give_hint(edit self) {
-  claim @follows(old self)
+  claim @follows_by_tip(old self)
 
   // A tip loses no move, even one that another game has made.
   claim @keeps_moves_of(old self)
@@ -403,10 +452,7 @@ pub fn App.give_hint(edit self) {
   tip = @tip else hint.for_game(@game)
   @tip = tip
   @notice = words_for(tip)
-  if not @is_tipped {
-    @is_tipped = true
-    @remember()
-  }
+  @set_tipped(true)
 }
 
 // Asking again for a tip takes no search, even after the animation or a step that can't move her.

@@ -1,5 +1,5 @@
 import ./helpers { play_of, win_of }
-import ./progress { Stay }
+import ./progress { Attempt, Play, Stay }
 
 fn progress_of(entries: [Entry]) -> Progress {
   var all = Progress.new()
@@ -27,6 +27,23 @@ test "a file of the first version is read" {
     "\nend\n",
   ]
   expect decode(saved.join("")) == Contents { entries: sample() }
+}
+
+test "so is a town that has had only a tip" {
+  saved = [
+    `ccf66979 {"play":{"town":3,"par":4,"abandoned":[],"present":{"moves":[],"is_tipped":true},`,
+    `"tip_changed_at":"1970-01-01T00:00:01.000Z"}}`,
+    "\nend\n",
+  ]
+  tipped = Play {
+    town: 3,
+    par: 4,
+    present: Attempt { is_tipped: true },
+    changed_at: none,
+    tip_changed_at: Moment.from_seconds(1),
+  }
+
+  expect decode(saved.join("")) == Contents { entries: [:play(Frozen.of(tipped))] }
 }
 
 test "any progress is read back as it was saved" (entries: List<Entry>) {

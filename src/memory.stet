@@ -38,31 +38,43 @@ pub fn Memory.note_stay(edit self, town: TownNumber) {
   @note(:stay(Stay { town, at: @stamp_after(@known.last_stay?.at) }))
 }
 
+// When a town's attempt last changed, in any game, other than by a tip.
+pub fn Memory.changed_at(self, town: TownNumber) -> Moment? { @known.play(town)?.changed_at }
+
 pub fn Memory.note_play(
   edit self,
   page: Page,
   take abandoned: List<Attempt>,
   take present: Attempt,
 ) {
-  @replace_play(page.number, page.puzzle.solution.size, abandoned, present)
+  changed_at = @stamp_after(@changed_at(page.number))
+  par = page.puzzle.solution.size
+  @replace_play(Play { town: page.number, par, abandoned, present, changed_at })
+  @note_stay(page.number)
+}
+
+// Notes that a tip was given or wiped out in the attempt that last changed at `changed_at`. If that
+// one has been replaced since, its tip is of no account.
+pub fn Memory.note_tip(edit self, page: Page, changed_at: Moment?, is_tipped: Bool) {
+  if changed_at == @changed_at(page.number) {
+    var play = @known.play(page.number).map(it => copy it.value)
+      else Play { town: page.number, par: page.puzzle.solution.size, changed_at: none }
+    play.present.is_tipped = is_tipped
+    play.tip_changed_at = @stamp_after(play.tip_changed_at)
+    @replace_play(play)
+  }
+
   @note_stay(page.number)
 }
 
 // This leaves an empty attempt. With none at all, the old one would come back from the saved file,
 // or from another game.
 pub fn Memory.note_clearing(edit self, town: TownNumber, par: Size) {
-  @replace_play(town, par, [], Attempt {})
+  @replace_play(Play { town, par, changed_at: @stamp_after(@changed_at(town)) })
 }
 
-fn Memory.replace_play(
-  edit self,
-  town: TownNumber,
-  par: Size,
-  take abandoned: List<Attempt>,
-  take present: Attempt,
-) {
-  changed_at = @stamp_after(@known.play(town)?.changed_at)
-  entry: Entry = :play(Frozen.of(Play { town, par, abandoned, present, changed_at }))
+fn Memory.replace_play(edit self, take play: Play) {
+  entry: Entry = :play(Frozen.of(play))
 
   // No stamp is later than the clock's very last moment, which a saved attempt could claim.
   @known.remove(entry)

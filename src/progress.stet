@@ -14,7 +14,35 @@ pub data Play {
   par: Size,
   abandoned: List<Attempt> = [],
   present: Attempt = Attempt {},
-  changed_at: Moment,
+  // The time of its last move, undo, restart with moves or clearing, if it has had one.
+  changed_at: Moment?,
+  // The time that a tip was last given or wiped out, if that was since.
+  tip_changed_at: Moment? = none,
+}
+
+fn is_later(time: Moment?, other: Moment?) -> Bool {
+  time is some(this) and not (other is some(that) and that >= this)
+}
+
+// The attempt that changed last is kept. A tip is no such change, and counts only between two
+// copies of the very same attempt.
+pub fn Play.replaces(self, other: Play) -> Bool {
+  claim if @changed_at is some(time) and other.changed_at is some(earlier) and time > earlier {
+    result
+  } else if @changed_at is not none and other.changed_at is none {
+    result
+  } else if result {
+    @changed_at == other.changed_at and @has_moves_of(other)
+  }
+
+  if @changed_at != other.changed_at { return is_later(@changed_at, other.changed_at) }
+  is_later(@tip_changed_at, other.tip_changed_at)
+    and @present.moves == other.present.moves
+    and @abandoned == other.abandoned
+}
+
+pub spec fn Play.has_moves_of(self, other: Play) -> Bool {
+  @present.moves == other.present.moves and @abandoned == other.abandoned
 }
 
 pub fn Play.is_started(self) -> Bool { not @present.moves.is_empty() or not @abandoned.is_empty() }
@@ -157,7 +185,7 @@ pub fn Progress.pars(self) -> Map<TownNumber, Size> {
 // Whether an entry is later than the one that's here, or is a better win.
 pub fn Progress.lacks(self, entry: Entry) -> Bool {
   match entry {
-    :play(play) => not (@play(play.town) is some(known) and known.changed_at >= play.changed_at)
+    :play(play) => not (@play(play.town) is some(known) and not play.value.replaces(known.value))
     :win(win) => not (@best(win.town) is some(known) and known.or_better(win) == known)
     :stay(stay) => not (@last_stay is some(known) and known.at >= stay.at)
   }
@@ -178,7 +206,7 @@ pub fn Progress.add(edit self, entry: Entry) {
     @play(town)
       == if entry is :play(play)
           and play.town == town
-          and not ((old self).play(town) is some(known) and known.changed_at >= play.changed_at) {
+          and not ((old self).play(town) is some(known) and not play.value.replaces(known.value)) {
             play
           } else {
             (old self).play(town)
