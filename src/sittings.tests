@@ -774,3 +774,18 @@ test "games that clear and play at the same moment lose none of it" with scenari
     quit(game)
   })
 }
+
+test "the letters work with Caps Lock on" with scenarios {
+  at_home(() => {
+    game = open("4")
+    expect press(game, "WA").has_moves(4, 2) and screen_of(game).sidebar.has("Scoops: 3")
+    expect press(game, "U").has_moves(4, 1) and screen_of(game).sidebar.has("Scoops: 4")
+    expect press(game, "MX").question() == "Press x again to clear Brake Street."
+    moved = press(game, "W")
+    expect moved.question() is none and moved.chosen() == "> 3 Run-Up Rise par 4 new"
+    expect press(game, "SxX").chosen() == "> 4 Brake Street par 9 new"
+    expect press(game, "M").has_moves(4, 0)
+    game.type_text("?Q")
+    expect game.wait_for_exit(5s) == 0
+  })
+}
