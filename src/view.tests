@@ -47,6 +47,21 @@ test "q quits, and a key that isn't listed does nothing" {
   expect player.session.has_quit() == (key == 'q')
 }
 
+test "a capital does just what its small letter does, on every screen" {
+  set_time_limit(120s)
+  small = u8('a') + u8(each(0..26))
+  var plain = Player(atlas.page(4), (70, 20)), locked = Player(atlas.page(4), (70, 20))
+  keys = each("wa", "wam", "wamx", "wa?")
+  expect locked.play(keys) == plain.play(keys)
+
+  // It's pressed twice, since a second x has a job of its own.
+  for _ in 0..2 {
+    expect locked.play("{Char(small)}".upper_ascii()) == plain.play("{Char(small)}")
+    expect locked.state.memory == plain.state.memory
+    expect locked.session.has_quit() == plain.session.has_quit()
+  }
+}
+
 test "the last visit wins, and then she stays put" {
   expect screen_after("d").contains("not visited")
   expect screen_after("dd").contains("at the bakery") and screen_after("dd").contains("Warm bread")
