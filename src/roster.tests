@@ -63,9 +63,9 @@ test "q quits from the list, and no other key plays behind it" {
   var player = Player(atlas.page(3))
   before = player.play("aw")
   opened = player.play("m")
-  expect (player.play("{key}") != opened) == "wskjmx".chars.has(key)
-  expect player.session.has_quit() == (key == 'q')
-  if key is not 'm' | 'q' {
+  expect (player.play("{key}") != opened) == "wskjmxWSKJMX".chars.has(key)
+  expect player.session.has_quit() == (key is 'q' | 'Q')
+  if key is not 'm' | 'M' | 'q' | 'Q' {
     expect player.play("m") == before and not player.state.is_tipped
   }
 }
@@ -107,9 +107,9 @@ test "the present town is cleared of its slide, its walkers, its remark and its 
 
 test "clearing wipes out a tip, even in a town that's new" {
   var player = Player(atlas.page(3))
-  expect player.play(each("tam", "tm", "tnmw") + "x").question()
+  expect player.play(each("tam", "tm", "tnmw") + each("x", "X")).question()
     == "Press x again to clear Run-Up Rise."
-  expect player.play("x\rawds").best() == "4 ★"
+  expect player.play(each("x", "X") + "\rawds").best() == "4 ★"
 }
 
 test "clearing a town that I've won leaves its best and its star" {
@@ -131,14 +131,15 @@ const special_keys: List<Text> = [
 ]
 
 test "any other key drops the question and does its usual job, and so does the mouse" {
-  letters = List.filled_by(96, index => "{Char(u8(32 + index))}").filter(key => key != "x")
+  letters =
+    List.filled_by(96, index => "{Char(u8(32 + index))}").filter(key => key is not "x" | "X")
   keys = letters + special_keys + [wheel_down, click_on_town_2]
   key = keys[each(0..keys.size)]
 
   // In the first town, up leaves the choice where it is.
   var asked = Player(atlas.page(1)), unasked = Player(atlas.page(1))
   expect asked.play("dmx{key}") == unasked.play("dm{key}")
-  expect asked.session.has_quit() == (key == "q")
+  expect asked.session.has_quit() == (key is "q" | "Q")
   _ = asked.play(if asked.state.roster is none { "mx" } else { "x" })
   expect asked.state.memory == unasked.state.memory
 }

@@ -27,7 +27,7 @@ table keys_for(direction: Direction) -> [Key; 3] {
 }
 
 pub fn show(edit app: App) {
-  if ui.is_pressed(:char('q')) { ui.quit() }
+  if is_letter_pressed('q') { ui.quit() }
   if app.roster is not none { return show_roster(edit app) }
   if ui.is_pressed(:char('?')) or (app.is_help_open and ui.is_pressed(:escape)) {
     app.is_help_open = not app.is_help_open
@@ -52,33 +52,40 @@ fn show_roster(edit app: App) {
 
   // This sees every key, even one that the list's widget takes, or that nothing does.
   ui.intercept_keys(event => {
-    if event is not :key(:char('x'), :plain) { roster.is_asking = false }
+    if event is not :key(:char('x' | 'X'), :plain) { roster.is_asking = false }
     false
   })
 
   if is_pressed(:up) { roster.move_up() }
   if is_pressed(:down) { roster.move_down() }
-  if ui.is_pressed(:char('x')) { app.ask_or_clear() }
+  if is_letter_pressed('x') { app.ask_or_clear() }
   if ui.is_pressed(:enter) { app.go_to_chosen_town() }
-  if ui.is_pressed(:char('m')) or ui.is_pressed(:escape) { app.roster = none }
+  if is_letter_pressed('m') or ui.is_pressed(:escape) { app.roster = none }
 }
 
-fn is_pressed(direction: Direction) -> Bool { keys_for(direction).any(key => ui.is_pressed(key)) }
+// A capital counts too, since Caps Lock may be on.
+fn is_letter_pressed(letter: Char) -> Bool {
+  ui.is_pressed(:char(letter)) or ui.is_pressed(:char(letter.upper_ascii()))
+}
+
+fn is_pressed(direction: Direction) -> Bool {
+  keys_for(direction).any(key => {
+    if key is :char(letter) { is_letter_pressed(letter) } else { ui.is_pressed(key) }
+  })
+}
 
 fn handle_keys(edit app: App) {
   for direction in Direction.all {
     if is_pressed(direction) { app.step(direction) }
   }
 
-  if ui.is_pressed(:char('u')) or ui.is_pressed(:char('z')) or ui.is_pressed(:backspace) {
-    app.undo()
-  }
+  if is_letter_pressed('u') or is_letter_pressed('z') or ui.is_pressed(:backspace) { app.undo() }
 
-  if ui.is_pressed(:char('r')) { app.restart() }
-  if ui.is_pressed(:char('t')) { app.give_hint() }
-  if ui.is_pressed(:char('n')) or (app.game.is_won() and ui.is_pressed(:enter)) { app.next_town() }
-  if ui.is_pressed(:char('p')) { app.previous_town() }
-  if ui.is_pressed(:char('m')) { app.open_roster() }
+  if is_letter_pressed('r') { app.restart() }
+  if is_letter_pressed('t') { app.give_hint() }
+  if is_letter_pressed('n') or (app.game.is_won() and ui.is_pressed(:enter)) { app.next_town() }
+  if is_letter_pressed('p') { app.previous_town() }
+  if is_letter_pressed('m') { app.open_roster() }
 }
 
 fn rows_for(words: Str, columns: Size) -> Size { tui.wrap([Run { text: words }], columns).size }

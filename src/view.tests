@@ -43,8 +43,8 @@ test "q quits, and a key that isn't listed does nothing" {
   key = Char(u8(each(32..127)))
   var player = Player(crossroads())
   before = player.play("w")
-  expect (player.play("{key}") != before) == "asdhjluzrtnm?".chars.has(key)
-  expect player.session.has_quit() == (key == 'q')
+  expect (player.play("{key}") != before) == "asdhjluzrtnmASDHJLUZRTNM?".chars.has(key)
+  expect player.session.has_quit() == (key is 'q' | 'Q')
 }
 
 test "a capital does just what its small letter does, on every screen" {
