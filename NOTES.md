@@ -1,11 +1,5 @@
 # Notes
 
-## Open questions about the spec
-- Should clearing a town that I've won take away its best and its star? The ticket says that a
-  cleared town is as if I'd never played it, and that its row says "new". But rule 10 says that
-  nothing I do takes those away, and the ticket doesn't name that rule, or bests. So for now `xx`
-  clears just the attempt there. The row still gives the best, and stays listed if it's past the tour.
-
 ## Rules that must always hold
 1. I slide in a straight line until something stops me, and never through a wall or over grit.
 2. Each stop on bare ice costs me exactly one scoop while I have any, and leaves one patch just
@@ -33,6 +27,7 @@
 16. When I quit, I'm told if any progress couldn't be saved or read, whatever the window was showing.
 17. Ctrl-Z never costs progress, in that game or another.
 18. Asking for a tip never loses a move that I made in any window.
+19. Clearing a town that I've won clears only its attempt. It keeps its best, its star and its row.
 
 ## Other rules that a player would notice
 - She starts in the bakery, which counts as shelter. She needn't go back there to win.
