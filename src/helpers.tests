@@ -1,12 +1,18 @@
 // Shorthand for the tests.
+import ./app { App }
 import ./atlas { TownNumber }
 import ./grid { Direction, Spot }
+import ./memory { Memory }
 import ./position { Position }
-import ./progress { Attempt, Entry, Play, Win }
+import ./progress { Attempt, Entry, Play, Progress, Win }
 import ./puzzle { Puzzle }
 import ./town { Town }
 
 pub fn at(x: Int, y: Int) -> Spot { Spot { x, y } }
+
+pub fn moves_of(letters: Str) -> List<Direction> {
+  grid.parse_moves(letters) else panic("bad moves")
+}
 
 pub fn town_of(map: Str) -> Town {
   Town.parse(map) catch e { panic("bad map: {e}") }
@@ -16,7 +22,7 @@ pub fn town_of(map: Str) -> Town {
 pub fn played(map: Str, scoops: Size, moves: Str) -> Position {
   town = town_of(map)
   var current = Position.start(town, scoops)
-  for direction in grid.parse_moves(moves) else panic("bad moves") {
+  for direction in moves_of(moves) {
     current = current.after(town, direction) else panic("she can't go {direction}")
   }
 
@@ -24,11 +30,8 @@ pub fn played(map: Str, scoops: Size, moves: Str) -> Position {
 }
 
 pub fn puzzle_of(map: Str, scoops: Size, solution: Str) -> Puzzle {
-  moves = grid.parse_moves(solution) else panic("bad moves")
-  Puzzle.of(town_of(map), scoops, moves) else panic("that doesn't solve it")
+  Puzzle.of(town_of(map), scoops, moves_of(solution)) else panic("that doesn't solve it")
 }
-
-fn moves_of(letters: Str) -> List<Direction> { grid.parse_moves(letters) else panic("bad moves") }
 
 // `attempts` has a slash at each restart, as in "UL/L/".
 pub fn play_of(town: TownNumber, attempts: Str, second: u8 = 1) -> Entry {
@@ -40,4 +43,17 @@ pub fn play_of(town: TownNumber, attempts: Str, second: u8 = 1) -> Entry {
 
 pub fn win_of(town: TownNumber, moves: Str, has_star: Bool = false) -> Entry {
   :win(Win { town, par: 20, moves: moves_of(moves), has_star })
+}
+
+pub fn progress_of(entries: [Entry]) -> Progress {
+  var all = Progress.new()
+  for entry in entries { all.add(entry) }
+  all
+}
+
+// A game that has started in this town, with these entries in the saved file.
+pub fn resumed(town: TownNumber, saved: [Entry]) -> App {
+  var memory = Memory.new()
+  for entry in saved { memory.learn(entry) }
+  App.resume(atlas.page(town), memory)
 }

@@ -1,14 +1,12 @@
 import ./atlas
 import ./footpaths
-import ./helpers { puzzle_of }
+import ./helpers { moves_of, puzzle_of }
 import ./position { Position }
 import ./town { Town }
 
 fn game_after(moves: Str) -> Game {
   var attempt = Game.new(puzzle_of("B=.H ..##", 1, "RR"))
-  for direction in grid.parse_moves(moves) else panic("bad moves") {
-    expect attempt.step(direction)
-  }
+  for direction in moves_of(moves) { expect attempt.step(direction) }
 
   attempt
 }

@@ -1,11 +1,5 @@
-import ./helpers { play_of, win_of }
+import ./helpers { play_of, progress_of, win_of }
 import ./progress { Attempt, Play, Stay }
-
-fn progress_of(entries: [Entry]) -> Progress {
-  var all = Progress.new()
-  for entry in entries { all.add(entry) }
-  all
-}
 
 fn sample() -> List<Entry> {
   [

@@ -1,14 +1,9 @@
-import ./app { App }
 import ./helpers { play_of, win_of }
-import ./screen { Player }
+import ./screen { Player, unread }
 
 fn player_in(town: TownNumber, saved: [Entry]) -> Player {
-  var memory = Memory.new()
-  for entry in saved { memory.learn(entry) }
-  Player { ..Player(atlas.page(1)), state: App.resume(atlas.page(town), memory) }
+  Player { ..Player(atlas.page(1)), state: helpers.resumed(town, saved) }
 }
-
-const damage = "Some saved progress couldn't be read."
 
 test "the later attempt and the better win are kept, in whichever order they come" {
   var saved: List<Entry> = [
@@ -21,13 +16,13 @@ test "the later attempt and the better win are kept, in whichever order they com
   if each(false, true) { saved.reverse() }
   var player = player_in(1, saved)
   expect player.look().sidebar.has("Moves: 2 (par 2)") and player.look().best() == "2 ★"
-  expect not player.look().text.contains(damage)
+  expect not player.look().text.contains(unread)
 }
 
 test "an attempt that doesn't fit is dropped, and the best is kept" {
   // She can't go left, can't slide after the win, and can't have restarted with no moves.
   var player = player_in(1, [play_of(1, each("L", "RDU", "L/R", "R/L", "/R")), win_of(1, "RD")])
-  expect player.look().text.contains(damage) and player.look().best() == "2"
+  expect player.look().text.contains(unread) and player.look().best() == "2"
   expect player.play("u").message == "There's nothing to undo."
 }
 
@@ -35,7 +30,7 @@ test "a best that isn't a real win is dropped, and the attempt is kept" {
   wrong = each(win_of(1, ""), win_of(1, "R"), win_of(1, "RDU"), win_of(1, "DURD", has_star: true))
   var player = player_in(2, [wrong, play_of(1, "R")])
   expect player.play("m").listed()[0] == "1 Frost Lane par 2 started"
-  expect player.look().text.contains(damage)
+  expect player.look().text.contains(unread)
   expect player.play("mp").best() is none and player.look().sidebar.has("Moves: 1 (par 2)")
 }
 
@@ -49,7 +44,7 @@ test "a later town's entries are tried when I go there, and aren't taken in agai
   set_time_limit(120s)
   saved: List<Entry> = [win_of(17, "U"), play_of(17, "U".repeat(20))]
   var player = player_in(16, saved)
-  expect player.play("n").text.contains(damage) and player.state.game.past.is_empty()
+  expect player.play("n").text.contains(unread) and player.state.game.past.is_empty()
   player.hear_of(saved)
   expect player.look().best() is none and player.state.memory.known.play(17) is none
 }
@@ -58,7 +53,7 @@ test "a false best that comes while I'm in its town is never shown" {
   set_time_limit(120s)
   var player = player_in(17, [])
   player.hear_of([win_of(17, "U")])
-  expect player.look().text.contains(damage) and player.look().best() is none
+  expect player.look().text.contains(unread) and player.look().best() is none
 }
 
 test "a change replaces the attempt that it follows, even if the clock has been put back" {

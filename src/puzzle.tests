@@ -1,7 +1,7 @@
-import ./helpers { town_of }
+import ./helpers { moves_of, town_of }
 
 fn accepts(map: Str, scoops: Size, moves: Str) -> Bool {
-  Puzzle.of(town_of(map), scoops, grid.parse_moves(moves) else panic("bad moves")) is not none
+  Puzzle.of(town_of(map), scoops, moves_of(moves)) is not none
 }
 
 test "a solution that wins is accepted" { expect accepts("B=.H", 1, "RR") }

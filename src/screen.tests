@@ -26,6 +26,10 @@ pub data Square {
 // `sidebar` and `message` have no blank lines, and just one space between words.
 pub data Screen { text: Text, rows: List<List<Square>>, sidebar: List<Text>, message: Text }
 
+// The two warnings about progress.
+pub const unread = "Some saved progress couldn't be read."
+pub const unsaved = "Progress isn't being saved."
+
 table floor_for(top_row: Str) -> Char? {
   "     " => '.'
   " ^ ^ " => '^'

@@ -9,7 +9,7 @@ import ./helpers { at }
 import ./ledger
 import ./main
 import ./progress { Progress }
-import ./screen { Player, Screen }
+import ./screen { Player, Screen, unread, unsaved }
 
 fn at_home(story: fn()) {
   scenarios.run(
@@ -136,9 +136,6 @@ test "what was done a second ago survives a kill, a closed terminal or Ctrl-C" w
   })
 }
 
-const unread = "Some saved progress couldn't be read."
-const unsaved = "Progress isn't being saved."
-
 test "rubbish is put aside, and the game says so just once" with scenarios {
   at_home(() => {
     quit(open("1"), "ds")
@@ -257,8 +254,7 @@ fn cause(trouble: Trouble) {
   }
 
   if trouble is :false_best {
-    var forged = Progress.new()
-    forged.add(helpers.win_of(2, "U"))
+    forged = helpers.progress_of([helpers.win_of(2, "U")])
     write_file("home/.grit-sack/progress", ledger.encode(forged))
   }
 
@@ -498,10 +494,8 @@ test "a win just before Ctrl-Z survives a kill" with scenarios {
 }
 
 fn saved_progress() -> Progress {
-  var all = Progress.new()
   saved = scenarios.read_file_bytes("home/.grit-sack/progress") else []
-  for entry in ledger.decode(saved).entries { all.add(entry) }
-  all
+  helpers.progress_of(ledger.decode(saved).entries)
 }
 
 type Letter = w | a | s | d | u | r | t | n | p | m | x

@@ -3,7 +3,7 @@ import system { FakeDisk }
 import ./app { App }
 import ./atlas
 import ./grid { Direction }
-import ./helpers { win_of }
+import ./helpers { progress_of, win_of }
 import ./progress { Abandoned, Progress }
 
 fn disk_with_home() -> FakeDisk {
@@ -17,11 +17,7 @@ with Fs, Disk, FileInfo, FileControl = disk_with_home()
 const home: Path = "home/.grit-sack"
 const file = "home/.grit-sack/progress"
 
-fn opened(town: atlas.TownNumber) -> App {
-  var memory = Memory.new()
-  for entry in load(home).entries { memory.learn(entry) }
-  App.resume(atlas.page(town), memory)
-}
+fn opened(town: atlas.TownNumber) -> App { helpers.resumed(town, load(home).entries) }
 
 fn winner_of_town_1() -> App {
   var game = opened(1)
@@ -30,11 +26,7 @@ fn winner_of_town_1() -> App {
   game
 }
 
-fn loaded() -> Progress {
-  var all = Progress.new()
-  for entry in load(home).entries { all.add(entry) }
-  all
-}
+fn loaded() -> Progress { progress_of(load(home).entries) }
 
 fn save_to(folder: Path, memory: Memory) -> Contents {
   var found = Contents {}
@@ -166,8 +158,7 @@ test "a file that can't be opened is moved aside" {
 
 test "a false best is put aside, and a game that hasn't tried it doesn't bring it back" {
   set_time_limit(120s)
-  var forged = Progress.new()
-  forged.add(win_of(18, "U"))
+  forged = progress_of([win_of(18, "U")])
   Fs.files[file] = ledger.encode(forged).into_bytes()
   var winner = opened(18), bystander = opened(1)
   for direction in copy winner.page.puzzle.solution { winner.step(direction) }

@@ -1,7 +1,7 @@
 import ./atlas { Page }
 import ./helpers { at, puzzle_of }
 import ./ledger { Contents }
-import ./screen { Player, Screen }
+import ./screen { Player, Screen, unread, unsaved }
 
 fn practice() -> Page {
   screen.practice_page(puzzle_of("..... ..... B=.H#", 3, "RR"))
@@ -202,19 +202,15 @@ test "nor does a warning about the saved progress" {
   expect_whole_in_small_windows(edit player)
   player.session.resize((80, 24))
   expect player.look().text.contains("BREAD")
-  expect player.play(each("", "m")).text
-    .contains("Some saved progress couldn't be read. Progress isn't being saved.")
+  expect player.play(each("", "m")).text.contains("{unread} {unsaved}")
 }
 
 fn height_of(words: Str, columns: Size) -> Size { tui.wrap([Run { text: words }], columns).size }
 
 test "whatever is on the screen, so are the warnings, wherever there's room" {
   set_time_limit(120s)
-  (is_damaged, is_unsaved, words) = each(
-    (true, false, "Some saved progress couldn't be read."),
-    (false, true, "Progress isn't being saved."),
-    (true, true, "Some saved progress couldn't be read. Progress isn't being saved."),
-  )
+  (is_damaged, is_unsaved, words) =
+    each((true, false, unread), (false, true, unsaved), (true, true, "{unread} {unsaved}"))
   var player = Player(atlas.page(16))
   player.state.hear(Contents { is_damaged }, is_unsaved, now: Moment.epoch())
   keys = each("", "?", "m")
