@@ -4,7 +4,7 @@ import ./atlas { Page }
 import ./footpaths
 import ./game { Game }
 import ./helpers { at, puzzle_of }
-import ./screen { Player, Screen }
+import ./screen { Keystroke, Player, Screen }
 import ./town { Ground }
 
 // It has every kind of square, which no town of the tour does.
@@ -140,38 +140,25 @@ test "nothing is drawn in its background's color, however few colors the termina
   }
 }
 
-type Move = slide(Direction) | recorded | undo | restart
+// A tip draws nothing on the board, and is slow to find in the larger towns.
+type TiplessKey = Keystroke where it is not :tip
 
-fn direction_of(move: Move, game: Game) -> Direction? {
-  match move {
-    :slide(direction) => direction
-    :recorded => game.puzzle.solution.get(game.past.size)
-    :undo | :restart => none
-  }
-}
-
-fn keys_of(move: Move, game: Game) -> Text {
-  if direction_of(move, game) is some(direction) { return screen.arrow_key(direction) }
-  if move is :undo { "u" } else if move is :restart { "r" } else { "" }
-}
-
-test "the screen is true after any moves, in any town" (number: TestTown, moves: List<Move>) {
+test "the screen is true after any moves, in any town" (number: TestTown, keys: List<TiplessKey>) {
   set_time_limit(120s)
   page = test_page(number)
   var player = Player(page), model = Game.new(page.puzzle)
 
   // The game as it was before each step that undo can take back.
   var history = List<Game>(), wins = List<Size>()
-  for move in moves.first_items(30) {
-    seen = player.play(keys_of(move, model))
+  for key in keys.first_items(30) {
+    player.send(key)
+    seen = player.play("")
     before = copy model
-    if direction_of(move, model) is some(direction) and not model.is_won() {
-      _ = model.step(direction)
-    }
+    if key.direction(model) is some(direction) and not model.is_won() { _ = model.step(direction) }
 
-    if move is :restart { model = Game.new(page.puzzle) }
+    if key is :restart { model = Game.new(page.puzzle) }
     if model != before { history.push(before) }
-    if move is :undo and history.pop() is some(earlier) { model = earlier }
+    if key is :undo and history.pop() is some(earlier) { model = earlier }
     if model.is_won() { wins.push(model.past.size) }
     expect_screen_shows(seen, model, wins)
   }
@@ -234,7 +221,7 @@ test "in each town, neighbors walk a square at a time on grit and shelter, at an
 test "nobody slips in any town, however moves and frames interleave" (
   number: TestTown,
   skipped: u8,
-  moves: List<(Move, u8)>,
+  keys: List<(TiplessKey, u8)>,
 ) {
   set_time_limit(120s)
   page = test_page(number)
@@ -246,8 +233,8 @@ test "nobody slips in any town, however moves and frames interleave" (
     player.state.step(direction)
   }
 
-  for (move, frames) in moves.first_items(20) {
-    player.session.send_keys(keys_of(move, player.state.game))
+  for (key, frames) in keys.first_items(20) {
+    player.send(key)
     watch(edit player, frames % 16)
   }
 }

@@ -5,6 +5,7 @@ import extra/term_ui as ui
 import extra/tui { Frame, Run }
 import ./app { App }
 import ./atlas { Page }
+import ./game { Game }
 import ./grid { Direction, Spot }
 import ./ledger { Contents }
 import ./progress { Entry }
@@ -169,6 +170,35 @@ pub table arrow_key(direction: Direction) -> Str {
   :down  => "\x1b[B"
   :right => "\x1b[C"
   :left  => "\x1b[D"
+}
+
+// What a generated player does next. `recorded_move` is the solution's, for as many moves as have
+// been made.
+pub type Input = slide(Direction) | recorded_move | undo | restart | tip | wait(u8) | resize(u8, u8)
+
+pub type Keystroke = Input where it is not :wait(_) | :resize(_, _)
+
+// The way that an input tries to slide her, if it does.
+pub fn Input.direction(self, game: Game) -> Direction? {
+  match self {
+    :slide(direction) => direction
+    :recorded_move => game.puzzle.solution.get(game.past.size)
+    else => none
+  }
+}
+
+// The game takes the input when the screen is next drawn.
+pub fn Player.send(edit self, input: Input) {
+  match input {
+    :slide(_) | :recorded_move => if input.direction(@state.game) is some(direction) {
+      @session.send_keys(arrow_key(direction))
+    }
+    :undo => @session.send_keys("u")
+    :restart => @session.send_keys("r")
+    :tip => @session.send_keys("t")
+    :wait(ms) => @session.advance(Duration.from_ms(ms))
+    :resize(columns, rows) => @session.resize((columns / 2, rows / 8))
+  }
 }
 
 // Tells the game of entries that another game has saved.

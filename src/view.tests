@@ -1,7 +1,7 @@
 import ./atlas { Page }
 import ./helpers { at, puzzle_of }
 import ./ledger { Contents }
-import ./screen { Player, Screen, unread, unsaved }
+import ./screen { Input, Keystroke, Player, Screen, unread, unsaved }
 
 fn practice() -> Page {
   screen.practice_page(puzzle_of("..... ..... B=.H#", 3, "RR"))
@@ -294,28 +294,16 @@ test "each town keeps its own moves, restarts and win, with everyone at rest" {
   expect player.look().message == "There's nothing to undo."
 }
 
-type AttemptKey = slide(Direction) | recorded_move | undo | restart | tip
-
-fn press(edit player: Player, key: AttemptKey) {
-  _ = player.play(match key {
-    :slide(direction) => screen.arrow_key(direction)
-    :recorded_move => player.state.page.puzzle.solution.get(player.state.game.past.size)
-        .map(direction => screen.arrow_key(direction))
-      else ""
-    :undo => "u"
-    :restart => "r"
-    :tip => "t"
-  })
-}
-
 test "a player who keeps leaving a town sees what one who stays does" (
-  keys: List<(AttemptKey, Bool)>,
+  keys: List<(Keystroke, Bool)>,
 ) {
   set_time_limit(120s)
   var leaver = Player(atlas.page(3)), stayer = Player(atlas.page(3))
   for (key, leaves) in keys.first_items(30) {
-    press(edit leaver, key)
-    press(edit stayer, key)
+    leaver.send(key)
+    stayer.send(key)
+    _ = leaver.play("")
+    _ = stayer.play("")
     if leaves { _ = leaver.play("naup") }
     expect leaver.look().rows == stayer.look().rows
     expect leaver.look().sidebar == stayer.look().sidebar
@@ -436,8 +424,6 @@ test "the help sets each picture beside its own words" {
   })
 }
 
-type Input = slide(Direction) | recorded_move | undo | restart | tip | wait(u8) | resize(u8, u8)
-
 test "however keys and time interleave, neighbors are shown at home or on safe ground" (
   inputs: List<Input>,
   skipped: u8,
@@ -446,18 +432,7 @@ test "however keys and time interleave, neighbors are shown at home or on safe g
   solution = copy player.state.page.puzzle.solution
   for direction in solution.first_items(skipped % 10) { player.state.step(direction) }
   for input in inputs.first_items(30) {
-    match input {
-      :slide(direction) => player.session.send_event(:key(keys_for(direction)[0], :plain))
-      :recorded_move => if solution.get(player.state.game.past.size) is some(direction) {
-        player.state.step(direction)
-      }
-      :undo => player.session.send_keys("u")
-      :restart => player.session.send_keys("r")
-      :tip => player.session.send_keys("t")
-      :wait(ms) => player.session.advance(Duration.from_ms(ms))
-      :resize(columns, rows) => player.session.resize((columns / 2, rows / 8))
-    }
-
+    player.send(input)
     _ = player.look()
     shown = player.state.shown_position()
     for neighbor in player.state.neighbors {
