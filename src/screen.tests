@@ -116,6 +116,10 @@ pub fn read_screen(frame: Frame) -> Screen {
 // All of the text, with just one space between words, wherever the lines were broken.
 pub fn Screen.words(self) -> Text { squeezed(@text) }
 
+pub fn Screen.has_moves(self, town: Int, moves: Int) -> Bool {
+  @text.contains("Town {town}:") and @text.contains("Moves: {moves} (")
+}
+
 // What the sidebar gives as the best, if it has that line.
 pub fn Screen.best(self) -> Text? {
   @sidebar.filter_map(line => line.strip_prefix("Best: ").map(score => "{score}")).first()
@@ -171,6 +175,10 @@ pub table arrow_key(direction: Direction) -> Str {
   :right => "\x1b[C"
   :left  => "\x1b[D"
 }
+
+pub const up = "\x1b[A"
+pub const down = "\x1b[B"
+pub const ctrl_c = "\x03"
 
 // What a generated player does next. `recorded_move` is the solution's, for as many moves as have
 // been made.

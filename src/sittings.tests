@@ -2,53 +2,13 @@
 // with an empty home folder.
 import io
 import unix
-import extra/tui
 import server/scenarios { HostProcess, start_command, wait, write_file }
 import ./atlas
 import ./helpers { at }
 import ./ledger
+import ./machine { at_home, last_words, leave_screen, open, press, quit, saved_progress, screen_of }
 import ./main
-import ./progress { Progress }
-import ./screen { Player, Screen, unread, unsaved }
-
-fn at_home(story: fn()) {
-  scenarios.run(
-    main.main,
-    autostart: false,
-    settings: ["HOME=home"],
-    files: [("home/.profile", "")],
-    story,
-  )
-}
-
-fn screen_of(game: HostProcess) -> Screen {
-  var pane = tui.Pane.new(80, 24, 0)
-  _ = pane.push(game.terminal_output().bytes)
-  screen.read_screen(pane.frame(0))
-}
-
-// Types the keys, and returns the screen once everyone has had time to stop.
-fn press(game: HostProcess, keys: Str) -> Screen {
-  game.type_text(keys)
-  wait(3s)
-  screen_of(game)
-}
-
-fn open(town: Str = "") -> HostProcess {
-  game = start_command(town, has_terminal: true)
-  wait(1s)
-  game
-}
-
-// The keys come together with the q, so only the save at the end can keep them.
-fn quit(game: HostProcess, keys: Str = "") {
-  game.type_text("{keys}q")
-  expect game.wait_for_exit(5s) == 0
-}
-
-fn Screen.has_moves(self, town: Int, moves: Int) -> Bool {
-  @text.contains("Town {town}:") and @text.contains("Moves: {moves} (")
-}
+import ./screen { Player, ctrl_c, down, up, unread, unsaved }
 
 test "it starts again in the last town, as it was left" with scenarios {
   at_home(() => {
@@ -183,16 +143,6 @@ test "it catches up, and stops saying so, once it can save again" with scenarios
 const unread_line = "grit-sack: some saved progress couldn't be read"
 const unsaved_line = "grit-sack: the latest progress couldn't be saved"
 const way_back_to_16 = "To come back to Bakers' Summit, run: grit-sack 16"
-
-const ctrl_c = "\x03"
-const leave_screen = "\x1b[?1049l"
-
-// The lines that a game has printed since it left the screen.
-fn last_words(game: HostProcess) -> List<Text> {
-  output = game.terminal_output()
-  after = output.split_text(leave_screen).last() else panic("there's always a last part")
-  after.lines().map(line => "{line}")
-}
 
 // Town 16 just fits this window, so long as there's no warning.
 fn open_with_no_spare_row() -> HostProcess {
@@ -493,11 +443,6 @@ test "a win just before Ctrl-Z survives a kill" with scenarios {
   })
 }
 
-fn saved_progress() -> Progress {
-  saved = scenarios.read_file_bytes("home/.grit-sack/progress") else []
-  helpers.progress_of(ledger.decode(saved).entries)
-}
-
 type Letter = w | a | s | d | u | r | t | n | p | m | x
 
 test "whatever I did before Ctrl-Z is saved by the time that the shell is back" (
@@ -645,9 +590,6 @@ test "whenever Ctrl-Z comes, on any disk, others can save, and my move is saved 
     quit(game)
   })
 }
-
-const up = "\x1b[A"
-const down = "\x1b[B"
 
 test "a question that's dropped or quit clears nothing, and nor does x outside the list"
     with scenarios {
