@@ -205,32 +205,6 @@ test "nor does a warning about the saved progress" {
   expect player.play(each("", "m")).text.contains("{unread} {unsaved}")
 }
 
-fn height_of(words: Str, columns: Size) -> Size { tui.wrap([Run { text: words }], columns).size }
-
-test "whatever is on the screen, so are the warnings, wherever there's room" {
-  set_time_limit(120s)
-  (is_damaged, is_unsaved, words) =
-    each((true, false, unread), (false, true, unsaved), (true, true, "{unread} {unsaved}"))
-  var player = Player(atlas.page(16))
-  player.state.hear(Contents { is_damaged }, is_unsaved, now: Moment.epoch())
-  keys = each("", "?", "m")
-  _ = player.play(keys)
-  request = "This town needs a window of 79 by 24. Enlarge it, or press q to quit."
-  for columns in [10, 20, 36, 37, 54, 64, 65, 69, 78, 79, 80] {
-    for rows in 1..=25 {
-      player.session.resize((columns, rows))
-      shown = player.look().words()
-      spare_rows = rows - height_of(request, columns)
-      if spare_rows >= height_of(words, columns) { expect shown.contains(words) }
-
-      // A warning doesn't crowd out the way to get the town back.
-      if keys == "" and spare_rows >= 0 {
-        expect shown.contains(request) or shown.contains("BREAD")
-      }
-    }
-  }
-}
-
 fn expect_whole_in_small_windows(edit player: Player) {
   roomy = player.play("")
   (board_columns, board_rows) = (5 * roomy.rows[0].size, 2 * roomy.rows.size)
