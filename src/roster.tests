@@ -1,4 +1,6 @@
+import server/scenarios
 import ./helpers
+import ./machine { at_home, open, press, quit, screen_of }
 import ./screen { Player }
 
 test "the list has the tour, with each town's name, par and standing" {
@@ -81,4 +83,20 @@ test "the choice stays in sight in a long list, or a short window" {
   }
 
   expect player.play("w".repeat(59)).chosen() == "> 1 Frost Lane par 2 new"
+}
+
+test "the list has what earlier games did" with scenarios {
+  set_time_limit(120s)
+  at_home(() => {
+    quit(open("1"), "ds\rw")
+    game = open("40")
+    shown = press(game, "wnm")
+    expect shown.text.contains("Won: 1  Stars: 1") and shown.listed().size == 18
+    expect shown.listed()[..3]
+      == ["1 Frost Lane par 2 best 2 ★", "2 Two Porches par 6 started", "3 Run-Up Rise par 4 new"]
+    expect shown.listed()[16..] == ["40 Holly Terrace par 11 started", "> 41 Sleet Bank par 11 new"]
+    expect press(game, "ru\x1b[A\r").has_moves(40, 1) and screen_of(game).sidebar.has("Scoops: 7")
+    expect press(game, "m").listed().size == 17
+    quit(game)
+  })
 }

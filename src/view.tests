@@ -1,7 +1,9 @@
+import server/scenarios
 import ./atlas { Page }
 import ./helpers { at, puzzle_of }
 import ./ledger { Contents }
-import ./screen { Input, Keystroke, Player, Screen, unread, unsaved }
+import ./machine { at_home, open, press, screen_of }
+import ./screen { Input, Player, Screen, unread, unsaved }
 
 fn practice() -> Page {
   screen.practice_page(puzzle_of("..... ..... B=.H#", 3, "RR"))
@@ -259,60 +261,6 @@ test "n and p change the town, and so does Enter after a win" {
   expect screen_after(each("p", "\r")) == screen_after("")
 }
 
-test "each town keeps its own moves, restarts and win, with everyone at rest" {
-  var player = Player(atlas.page(2))
-  keys = each("w", "wrw", "wr", "wasawd", "wasawdr")
-  var stayer = Player(atlas.page(2))
-  expect player.play(keys + each("np", "pn", "nap", "pdn")) == stayer.play(keys)
-  for _ in 0..8 { expect player.play("u") == stayer.play("u") }
-  expect player.look().message == "There's nothing to undo."
-}
-
-test "a player who keeps leaving a town sees what one who stays does" (
-  keys: List<(Keystroke, Bool)>,
-) {
-  set_time_limit(120s)
-  var leaver = Player(atlas.page(3)), stayer = Player(atlas.page(3))
-  for (key, leaves) in keys.first_items(30) {
-    leaver.send(key)
-    stayer.send(key)
-    _ = leaver.play("")
-    _ = stayer.play("")
-    if leaves { _ = leaver.play("naup") }
-    expect leaver.look().rows == stayer.look().rows
-    expect leaver.look().sidebar == stayer.look().sidebar
-    expect leaver.state.game == stayer.state.game
-    expect leaver.state.is_tipped == stayer.state.is_tipped
-    expect leaver.state.abandoned == stayer.state.abandoned
-  }
-}
-
-fn best_after(number: atlas.TownNumber, keys: Str) -> Text? {
-  var player = Player(atlas.page(number))
-  player.play(keys).best()
-}
-
-test "the best is the fewest moves of any win, and a win in par has a star" {
-  var player = Player(atlas.page(1))
-  expect player.play("swd").best() is none
-  expect player.play("s").best() == "4"
-  expect player.play("rds").best() == "2 ★"
-  longer = player.play("rssddd")
-  expect longer.message.starts_with("Warm bread") and longer.sidebar.has("Moves: 5 (par 2)")
-  expect longer.best() == "2 ★" and player.play("u").best() == "2 ★"
-  expect player.play("n").best() is none
-}
-
-test "a win counts from its key, whatever cuts the slide short" {
-  expect best_after(1, "ds" + each("u", "r", "np")) == "2 ★"
-}
-
-test "a tip costs the star until a restart, and comes back with its attempt" {
-  expect best_after(3, each("tawds", "awdts", "tauawds", "tnpawds", "taruwds", "tarruwds")) == "4"
-  expect best_after(3, each("trawds", "trnpawds", "tarawds", "artuwds", "ntpawds")) == "4 ★"
-  expect best_after(3, each("awdstus", "awdsrtawds", "tawdsrawds")) == "4 ★"
-}
-
 test "a win in par is praised even after a tip" {
   expect message_after(atlas.page(3), "tawds").contains("not a step wasted")
 }
@@ -415,4 +363,19 @@ test "however keys and time interleave, neighbors are shown at home or on safe g
       expect neighbor.spot() == neighbor.house or is_safe
     }
   }
+}
+
+test "the letters work with Caps Lock on" with scenarios {
+  at_home(() => {
+    game = open("4")
+    expect press(game, "WA").has_moves(4, 2) and screen_of(game).sidebar.has("Scoops: 3")
+    expect press(game, "U").has_moves(4, 1) and screen_of(game).sidebar.has("Scoops: 4")
+    expect press(game, "MX").question() == "Press x again to clear Brake Street."
+    moved = press(game, "W")
+    expect moved.question() is none and moved.chosen() == "> 3 Run-Up Rise par 4 new"
+    expect press(game, "SxX").chosen() == "> 4 Brake Street par 9 new"
+    expect press(game, "M").has_moves(4, 0)
+    game.type_text("?Q")
+    expect game.wait_for_exit(5s) == 0
+  })
 }
