@@ -1,7 +1,7 @@
 import ./atlas
 import ./footpaths
 import ./helpers { moves_of, puzzle_of }
-import ./position { Position }
+import ./screen { Player, message_after, screen_after }
 import ./town { Town }
 
 fn game_after(moves: Str) -> Game {
@@ -124,4 +124,55 @@ test "a tip that has searched all that it may goes back to the recorded solution
     for _ in 0..undos { expect not is_on_track(attempt) and attempt.undo() }
     expect is_on_track(attempt)
   }
+}
+
+test "t gives a hint, or says how far to undo" {
+  page = screen.practice_page(puzzle_of("B=.H ..##", 1, "RR"))
+  expect screen_after("t").contains("Try right")
+  expect message_after(page, "t") == "Try right →"
+  expect message_after(page, "st")
+    == "There's no way to win from here. Undo 1 move to get back on track."
+  expect message_after(page, "dsat").contains("Undo 2 moves")
+  expect message_after(page, "ddt") == message_after(page, "dd")
+}
+
+test "a tip asks to undo only as far as the mistake" {
+  (number, keys, undos, words, then) = each(
+    (4, "wawssdw", 1, "1 move", "Try right →"),
+    (4, "wawssdwdada", 5, "5 moves", "Try right →"),
+    (16, "asadwsaadsas", 5, "5 moves", "Try down ↓"),
+  )
+  var player = Player(atlas.page(number))
+  expect player.play("{keys}t").message
+    == "There's no way to win from here. Undo {words} to get back on track."
+  expect player.play("u".repeat(undos) + "t").message == then
+}
+
+test "a tip goes by the present attempt alone" {
+  expect message_after(atlas.page(4), each("wawssdwdadatrwawssdwt", "wawssdwrtut"))
+    == message_after(atlas.page(4), "wawssdwt")
+  expect message_after(atlas.page(4), "wawssdwtrt") == "Try left ←"
+}
+
+test "a tip that's asked for again is the same, until a move, an undo or a restart" {
+  page = screen.practice_page(puzzle_of("B=.H ..##", 1, "RR"))
+  keys = each("", "s", "d", "u", "r")
+  expect message_after(page, "st{keys}t") == message_after(page, "s{keys}t")
+}
+
+test "following the tips wins a town at par, in a terminal of 80 by 24" {
+  set_time_limit(120s)
+  var player = Player(atlas.page(each(1..=19)))
+  expect player.look().text.words().list().join(" ").contains(player.state.page.advice)
+  for _ in player.state.page.puzzle.solution {
+    player.session.send_keys("t")
+    shown = player.look().text
+    direction =
+      Direction.all.first_where(way => shown.contains("Try {way.name}")) else panic("no tip")
+    player.send(:slide(direction))
+  }
+
+  shown = player.play("").text
+  expect shown.contains("not a step wasted")
+  expect shown.count("at the bakery") == player.state.page.puzzle.town.houses.size
 }

@@ -7,6 +7,7 @@ import ./app { App }
 import ./atlas { Page }
 import ./game { Game }
 import ./grid { Direction, Spot }
+import ./helpers
 import ./ledger { Contents }
 import ./progress { Entry }
 import ./puzzle { Puzzle }
@@ -234,4 +235,18 @@ pub fn Player.runs_on(edit self, palette: ColorSupport) -> List<Run> {
   var terminal = tui.Pane.new(80, 24, 0)
   _ = terminal.push(@render().runs().map(runs => tui.format_runs(runs, palette)).join("\r\n").bytes)
   terminal.frame(0).runs().flat_map(runs => copy runs)
+}
+
+pub fn practice() -> Page {
+  practice_page(helpers.puzzle_of("..... ..... B=.H#", 3, "RR"))
+}
+
+pub fn screen_after(keys: Str, size: (Int, Int) = (80, 24)) -> Text {
+  var player = Player(practice(), size)
+  player.play(keys).text
+}
+
+pub fn message_after(page: Page, keys: Str) -> Text {
+  var player = Player(page)
+  player.play(keys).message
 }

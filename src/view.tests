@@ -1,18 +1,7 @@
-import server/scenarios
-import ./atlas { Page }
-import ./helpers { at, puzzle_of }
+import ./atlas
+import ./helpers { puzzle_of }
 import ./ledger { Contents }
-import ./machine { at_home, open, press, screen_of }
-import ./screen { Input, Player, Screen, unread, unsaved }
-
-fn practice() -> Page {
-  screen.practice_page(puzzle_of("..... ..... B=.H#", 3, "RR"))
-}
-
-fn screen_after(keys: Str, size: (Int, Int) = (80, 24)) -> Text {
-  var player = Player(practice(), size)
-  player.play(keys).text
-}
+import ./screen { Input, Player, Screen, message_after, practice, screen_after, unread, unsaved }
 
 test "the screen shows the town and the keys" {
   expect screen_after("").contains("BREAD")
@@ -20,59 +9,10 @@ test "the screen shows the town and the keys" {
   expect screen_after("").contains("Town 1: Practice")
 }
 
-test "arrows, WASD and HJKL all slide" {
-  expect screen_after("").contains("Scoops: 3")
-  expect screen_after(each("\x1b[A", "w", "k")).contains("Scoops: 2")
-}
-
-// She starts in the middle, and can slide each way.
-fn crossroads() -> Page {
-  screen.practice_page(puzzle_of("..... ..... ..B.. ..==. ...H.", 9, "DR"))
-}
-
-test "each key slides her its own way" {
-  (keys, end) = each(
-    (["\x1b[A", "w", "k"], at(2, 0)),
-    (["\x1b[B", "s", "j"], at(2, 3)),
-    (["\x1b[D", "a", "h"], at(0, 2)),
-    (["\x1b[C", "d", "l"], at(4, 2)),
-  )
-  var player = Player(crossroads())
-  expect player.play(keys[each(0..3)]).caretakers() == [end]
-}
-
-test "q quits, and a key that isn't listed does nothing" {
-  key = Char(u8(each(32..127)))
-  var player = Player(crossroads())
-  before = player.play("w")
-  expect (player.play("{key}") != before) == "asdhjluzrtnmASDHJLUZRTNM?".chars.has(key)
-  expect player.session.has_quit() == (key is 'q' | 'Q')
-}
-
-test "a capital does just what its small letter does, on every screen" {
-  set_time_limit(120s)
-  small = u8('a') + u8(each(0..26))
-  var plain = Player(atlas.page(4), (70, 20)), locked = Player(atlas.page(4), (70, 20))
-  keys = each("wa", "wam", "wamx", "wa?")
-  expect locked.play(keys) == plain.play(keys)
-
-  // It's pressed twice, since a second x has a job of its own.
-  for _ in 0..2 {
-    expect locked.play("{Char(small)}".upper_ascii()) == plain.play("{Char(small)}")
-    expect locked.state.memory == plain.state.memory
-    expect locked.session.has_quit() == plain.session.has_quit()
-  }
-}
-
 test "the last visit wins, and then she stays put" {
   expect screen_after("d").contains("not visited")
   expect screen_after("dd").contains("at the bakery") and screen_after("dd").contains("Warm bread")
   expect screen_after("dda") == screen_after("dd")
-}
-
-fn message_after(page: Page, keys: Str) -> Text {
-  var player = Player(page)
-  player.play(keys).message
 }
 
 test "a win is praised at par, and not a move over" {
@@ -104,57 +44,6 @@ test "she's told when a slope stops her or the sack is empty, and not otherwise"
   expect message_after(page, each("", "w", "a", "du", "dau")) == "Mind the ice."
   expect message_after(page, each("d", "dd")).starts_with("Too steep!")
   expect message_after(page, "wd").starts_with("The sack is empty")
-}
-
-test "undo and restart put the screen back" {
-  expect screen_after("wd" + each("u", "z", "\x7f")) == screen_after("w")
-  expect screen_after("wdr") == screen_after("")
-
-  // A win leaves its best behind.
-  var winner = Player(practice()), fresh = Player(practice())
-  restarted = winner.play("ddr")
-  expect restarted.rows == fresh.look().rows and restarted.message == fresh.look().message
-  expect restarted.sidebar.filter(line => line != "Best: 2 ★") == fresh.look().sidebar
-  expect screen_after("u").contains("nothing to undo")
-}
-
-test "undo takes back a restart, and then that attempt's moves" {
-  var player = Player(atlas.page(4))
-  attempt = player.play("wawssdw")
-  restored = player.play(each("ru", "rrauu"))
-  expect restored == attempt
-  expect restored.sidebar.has("Moves: 7 (par 9)") and restored.sidebar.has("Scoops: 1")
-  expect restored.map().count("*") == 3 and restored.caretakers() == [at(1, 0)]
-  expect restored.sidebar.has("Ada needs a path")
-
-  earlier = player.play("u")
-  expect earlier.sidebar.has("Moves: 6 (par 9)") and earlier.sidebar.has("Scoops: 2")
-  var fresh = Player(atlas.page(4))
-  expect player.play("uuuuuu") == fresh.look()
-  expect player.play("u").message == "There's nothing to undo."
-}
-
-test "several restarts are taken back in turn, latest first" {
-  var player = Player(atlas.page(4))
-  sidebar = player.play("warar").sidebar
-  expect sidebar.has("Moves: 0 (par 9)") and sidebar.has("Scoops: 4")
-  for moves in [1, 0, 2, 1, 0] {
-    expect player.play("u").sidebar.has("Moves: {moves} (par 9)")
-  }
-}
-
-test "undo brings back a win that was restarted, but not the last town" {
-  var player = Player(atlas.page(1))
-  won = player.play(each("dsru", "sdrdsru"))
-  expect won.sidebar.has("Moves: 2 (par 2)") and won.message.contains("not a step wasted")
-  expect player.play("\r").text.contains("Town 2")
-  expect player.play("u").message == "There's nothing to undo."
-}
-
-test "a tip goes by the present attempt alone" {
-  expect message_after(atlas.page(4), each("wawssdwdadatrwawssdwt", "wawssdwrtut"))
-    == message_after(atlas.page(4), "wawssdwt")
-  expect message_after(atlas.page(4), "wawssdwtrt") == "Try left ←"
 }
 
 test "a window that's too small says so" {
@@ -217,34 +106,6 @@ fn expect_whole_in_small_windows(edit player: Player) {
   }
 }
 
-test "t gives a hint, or says how far to undo" {
-  page = screen.practice_page(puzzle_of("B=.H ..##", 1, "RR"))
-  expect screen_after("t").contains("Try right")
-  expect message_after(page, "t") == "Try right →"
-  expect message_after(page, "st")
-    == "There's no way to win from here. Undo 1 move to get back on track."
-  expect message_after(page, "dsat").contains("Undo 2 moves")
-  expect message_after(page, "ddt") == message_after(page, "dd")
-}
-
-test "a tip asks to undo only as far as the mistake" {
-  (number, keys, undos, words, then) = each(
-    (4, "wawssdw", 1, "1 move", "Try right →"),
-    (4, "wawssdwdada", 5, "5 moves", "Try right →"),
-    (16, "asadwsaadsas", 5, "5 moves", "Try down ↓"),
-  )
-  var player = Player(atlas.page(number))
-  expect player.play("{keys}t").message
-    == "There's no way to win from here. Undo {words} to get back on track."
-  expect player.play("u".repeat(undos) + "t").message == then
-}
-
-test "a tip that's asked for again is the same, until a move, an undo or a restart" {
-  page = screen.practice_page(puzzle_of("B=.H ..##", 1, "RR"))
-  keys = each("", "s", "d", "u", "r")
-  expect message_after(page, "st{keys}t") == message_after(page, "s{keys}t")
-}
-
 test "a slide is shown square by square, and the grit falls at its end" {
   var player = Player(practice())
   player.session.send_keys("w")
@@ -256,30 +117,8 @@ test "a slide is shown square by square, and the grit falls at its end" {
   expect player.look().text.contains("Scoops: 2")
 }
 
-test "n and p change the town, and so does Enter after a win" {
-  expect screen_after(each("n", "dd\r", "nnp")).contains("Town 2: Two Porches")
-  expect screen_after(each("p", "\r")) == screen_after("")
-}
-
 test "a win in par is praised even after a tip" {
   expect message_after(atlas.page(3), "tawds").contains("not a step wasted")
-}
-
-test "following the tips wins a town at par, in a terminal of 80 by 24" {
-  set_time_limit(120s)
-  var player = Player(atlas.page(each(1..=19)))
-  expect player.look().text.words().list().join(" ").contains(player.state.page.advice)
-  for _ in player.state.page.puzzle.solution {
-    player.session.send_keys("t")
-    shown = player.look().text
-    direction =
-      Direction.all.first_where(way => shown.contains("Try {way.name}")) else panic("no tip")
-    player.session.send_event(:key(keys_for(direction)[0], :plain))
-  }
-
-  shown = player.play("").text
-  expect shown.contains("not a step wasted")
-  expect shown.count("at the bakery") == player.state.page.puzzle.town.houses.size
 }
 
 test "a full bakery still shows its sign" {
@@ -363,19 +202,4 @@ test "however keys and time interleave, neighbors are shown at home or on safe g
       expect neighbor.spot() == neighbor.house or is_safe
     }
   }
-}
-
-test "the letters work with Caps Lock on" with scenarios {
-  at_home(() => {
-    game = open("4")
-    expect press(game, "WA").has_moves(4, 2) and screen_of(game).sidebar.has("Scoops: 3")
-    expect press(game, "U").has_moves(4, 1) and screen_of(game).sidebar.has("Scoops: 4")
-    expect press(game, "MX").question() == "Press x again to clear Brake Street."
-    moved = press(game, "W")
-    expect moved.question() is none and moved.chosen() == "> 3 Run-Up Rise par 4 new"
-    expect press(game, "SxX").chosen() == "> 4 Brake Street par 9 new"
-    expect press(game, "M").has_moves(4, 0)
-    game.type_text("?Q")
-    expect game.wait_for_exit(5s) == 0
-  })
 }
