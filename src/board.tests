@@ -252,3 +252,10 @@ test "she's seen on each square of a slide, with no arrows, and the patch falls 
 
   expect player.look().rows[0][4].floor == '*'
 }
+
+test "a full bakery still shows its sign" {
+  var player = Player(atlas.page(16))
+  for direction in copy player.state.page.puzzle.solution { player.state.step(direction) }
+  shown = player.play("").text
+  expect shown.contains("BREAD") and shown.contains("AC▞DB")
+}
