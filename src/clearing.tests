@@ -52,7 +52,7 @@ test "clearing a town that I've won leaves its best and its star" {
   expect back.message == "There's nothing to undo." and back.best() == "2 ★"
 }
 
-test "any other key drops the question and does its usual job, and so does the mouse" {
+test "any key but x drops the question about clearing and does its usual job, as does the mouse" {
   letters =
     List.filled_by(96, index => "{Char(u8(32 + index))}").filter(key => key is not "x" | "X")
   keys = letters + special_keys + [wheel_down, click_on_town_2]
@@ -66,7 +66,7 @@ test "any other key drops the question and does its usual job, and so does the m
   expect asked.state.memory == unasked.state.memory
 }
 
-test "the question outlasts a wait, a resize and news from another game" {
+test "the question about clearing outlasts a wait, a resize and news from another game" {
   var player = Player(atlas.page(4))
   _ = player.play("wamx")
   player.session.advance(1h)

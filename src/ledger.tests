@@ -23,7 +23,7 @@ test "a file of the first version is read" {
   expect decode(saved.join("")) == Contents { entries: sample() }
 }
 
-test "so is a town that has had only a tip" {
+test "a saved town that has had only a tip is read" {
   saved = [
     `ccf66979 {"play":{"town":3,"par":4,"abandoned":[],"present":{"moves":[],"is_tipped":true},`,
     `"tip_changed_at":"1970-01-01T00:00:01.000Z"}}`,
@@ -45,7 +45,7 @@ test "any progress is read back as it was saved" (entries: List<Entry>) {
   expect decode(encode(saved)) == Contents { entries: saved.entries() }
 }
 
-test "so is a time at either end of the clock" {
+test "a time at either end of the clock is read back as it was saved" {
   saved =
     progress_of([:stay(Stay { town: 1, at: Moment.from_seconds(each(-1, 1) * 576_460_752_303) })])
   expect decode(encode(saved)) == Contents { entries: saved.entries() }

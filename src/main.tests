@@ -31,12 +31,12 @@ test "the terminal is put back after SIGTERM" {
   expect Terminal.mode is :normal and Signals.exit_signal == :term
 }
 
-test "it says so if there's no terminal" {
+test "with no terminal, the game says so and fails" {
   Terminal.attached = false
   expect main() == 1 and Log.lines.any(line => line.contains("can't use the terminal"))
 }
 
-test "it starts in the town that's named, and says how to come back" {
+test "the game starts in the town that's named, and says how to come back" {
   run_as_written()
   Env.arguments = ["3"]
   Stdin.after(1s, "nq")

@@ -33,7 +33,7 @@ test "a player who keeps leaving a town sees what one who stays does" (
   }
 }
 
-test "it starts again in the last town, as it was left" with scenarios {
+test "the game starts again in the last town, as it was left" with scenarios {
   at_home(() => {
     first = open("4")
     left = press(first, "wawssdwnp")

@@ -8,7 +8,7 @@ fn answer(map: Str, scoops: Size, max_positions: Size = 1000) -> Answer {
   solve(streets, Position.start(streets, scoops), max_positions)
 }
 
-test "it finds a way, or says that there's none, or that it gave up" {
+test "the solver finds a way, or says that there's none, or that it gave up" {
   expect answer("B=.H", 1) == :solved([:right, :right])
   expect answer("B=.H", 0) == :impossible
   expect answer("B..H", 9) == :impossible
@@ -23,7 +23,7 @@ fn can_win_within(streets: Town, from: Position, moves: Int) -> Bool {
     }))
 }
 
-test "its answers agree with trying every sequence of moves" (seed: Int) {
+test "the solver's answers agree with trying every sequence of moves" (seed: Int) {
   var rng = random.new(seed)
   var squares = "BH......==#^>".char_list()
   rng.shuffle(edit squares)

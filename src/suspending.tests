@@ -85,7 +85,7 @@ test "whatever I did before Ctrl-Z is saved by the time that the shell is back" 
   })
 }
 
-test "if it can't be saved, Ctrl-Z still suspends, and I'm warned when I come back" with scenarios {
+test "if the save fails, Ctrl-Z still suspends, and I'm warned when I come back" with scenarios {
   at_home(() => {
     game = open("4")
     match each<scenarios.DiskFault?>(:full, :error, none) {

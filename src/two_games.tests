@@ -18,7 +18,7 @@ test "two games keep each other's progress, even if one is killed" with scenario
   })
 }
 
-test "if both play one town, the attempt that changed last is kept, whoever quits last"
+test "if two games play one town, the attempt that changed last is kept, whoever quits last"
     with scenarios {
   at_home(() => {
     (early, late) = (open("1"), open("1"))
@@ -64,7 +64,8 @@ test "a tip in a second window doesn't replace my attempt, or cost it a star" wi
   })
 }
 
-test "a move after that tip makes its attempt the latest, and the tip counts" with scenarios {
+test "a move after a tip in a second window makes that attempt the latest, with its tip"
+    with scenarios {
   at_home(() => {
     (player, asker) = (open("3"), open("3"))
     _ = press(player, "aw")

@@ -49,7 +49,7 @@ test "if nothing can be saved, the game says so, and remembers until I quit" wit
   })
 }
 
-test "it catches up, and stops saying so, once it can save again" with scenarios {
+test "once the game can save again, it catches up and stops warning" with scenarios {
   at_home(() => {
     first = open("1")
     scenarios.set_disk_fault(:full)

@@ -26,12 +26,8 @@ fn expect_whole_in_small_windows(edit player: Player) {
   }
 }
 
-test "a window that's too small says so" {
-  expect screen_after("", (40, 8)).contains("needs a window")
-}
-
-test "the size that it asks for is just enough" {
-  expect screen_after("", each((48, 11), (49, 10))).contains("49 by 11")
+test "a window that's too small asks for a size that's just enough" {
+  expect screen_after("", each((48, 11), (49, 10), (40, 8))).contains("needs a window of 49 by 11")
   var exact = Player(practice(), (49, 11)), roomy = Player(practice())
   expect exact.play("w").rows == roomy.play("w").rows
     and exact.look().sidebar == roomy.look().sidebar
@@ -53,7 +49,7 @@ test "no window cuts off any of a town's squares or words" {
   expect_whole_in_small_windows(edit player)
 }
 
-test "nor does a warning about the saved progress" {
+test "no window cuts off a town's squares or words under the warnings" {
   set_time_limit(120s)
   var player = Player(atlas.page(each(1, 2, 3, 13, 16, 19)), (120, 40))
   player.state.hear(Contents { is_damaged: true }, is_unsaved: true, now: Moment.epoch())

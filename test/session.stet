@@ -52,9 +52,10 @@ pub fn Session.wait_for(edit self, text: Str) {
   }
 }
 
+// Both warnings have the word "progress", and nothing else in a town does.
 pub fn Session.expect_no_warning(self) {
   shown = @screen.frame(0).text()
-  if shown.contains("rogress") { panic("there's a warning in {shown}") }
+  if shown.lower_ascii().contains("progress") { panic("there's a warning in {shown}") }
 }
 
 pub fn Session.quit(self) {
