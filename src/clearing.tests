@@ -218,6 +218,22 @@ test "a cleared town's best and star outlast the game" with scenarios {
   })
 }
 
+test "a won town past the tour keeps its best, its star and its row when it's cleared"
+    with scenarios {
+  set_time_limit(120s)
+  at_home(() => {
+    first = open("40")
+    expect press(first, "swwdaawssaw").best() == "11 ★"
+    expect press(first, "mxxm").has_moves(40, 0) and screen_of(first).best() == "11 ★"
+    quit(first, "n")
+
+    game = open()
+    rows = press(game, "m").listed()
+    expect rows.size == 18 and rows[16] == "40 Holly Terrace par 11 best 11 ★"
+    quit(game)
+  })
+}
+
 test "a town that another game is in stays cleared, unless that game plays on" with scenarios {
   at_home(() => {
     (player, clearer) = (open("3"), open("4"))

@@ -2,7 +2,7 @@
 import server/scenarios
 import ./atlas { Page }
 import ./helpers { at, puzzle_of }
-import ./machine { at_home, open, press, screen_of }
+import ./machine { at_home, last_words, open, press, quit, screen_of }
 import ./screen { Player, screen_after }
 
 // She starts in the middle, and can slide each way.
@@ -29,6 +29,16 @@ test "each key slides her its own way" {
 test "n and p change the town, and so does Enter after a win" {
   expect screen_after(each("n", "dd\r", "nnp")).contains("Town 2: Two Porches")
   expect screen_after(each("p", "\r")) == screen_after("")
+}
+
+test "n stays in the last town that there is" with scenarios {
+  set_time_limit(120s)
+  at_home(() => {
+    game = open("9223372036854775807")
+    expect press(game, "wn").has_moves(Int.max_value(), 1)
+    quit(game)
+    expect last_words(game) == ["To come back to Lantern Rise, run: grit-sack 9223372036854775807"]
+  })
 }
 
 test "q quits, and a key that isn't listed does nothing" {

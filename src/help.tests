@@ -1,8 +1,16 @@
+import ./atlas
 import ./screen { Player, practice, screen_after }
 
 test "the help fits the screen, and the game waits behind it" {
   expect screen_after("?").contains("Bare ice") and screen_after("?").contains("to go back")
   expect screen_after("?d" + each("?", "\x1b")) == screen_after("")
+}
+
+test "no key gives a tip, changes the attempt or leaves the town behind the help" {
+  var player = Player(atlas.page(3))
+  opened = player.play("aw?")
+  for key in "tmrunp".chars { expect player.play("{key}") == opened }
+  expect player.play("?").has_moves(3, 2) and player.play("ds").best() == "4 ★"
 }
 
 test "the help says that a restart can be undone" {

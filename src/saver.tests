@@ -1,4 +1,5 @@
 // Progress is saved as I play, without holding up the keys.
+import io
 import unix
 import server/scenarios { wait }
 import ./machine { at_home, open, press, quit, screen_of }
@@ -51,5 +52,13 @@ test "a kill, a power cut or a failing disk during a save damages nothing" with 
     expect screen_of(game).has_moves(2, 0) or screen_of(game).has_moves(2, 1)
     expect press(game, "p").best() == "2 ★" and not screen_of(game).text.contains(unread)
     quit(game)
+  })
+}
+
+test "a command line that's refused saves nothing" with scenarios {
+  at_home(() => {
+    expect scenarios.run_command("3 4", has_terminal: true).exit_code == 2
+    expect scenarios.main_host().run_function(() => io.list_names("home") catch e { panic("{e}") })
+      == [".profile"]
   })
 }

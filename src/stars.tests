@@ -54,3 +54,21 @@ test "quitting doesn't wipe out a tip" with scenarios {
     quit(game)
   })
 }
+
+test "a win with a tip earns no star when I come back to it, or undo its restart" with scenarios {
+  at_home(() => {
+    first = open("1")
+    won = press(first, "tdsnp")
+    expect won.message.starts_with("Warm bread") and won.best() == "2"
+    quit(first)
+
+    second = open()
+    expect screen_of(second) == won and press(second, "m").text.contains("Won: 1  Stars: 0")
+    quit(second, "mr")
+
+    game = open()
+    expect press(game, "u") == won
+    expect press(game, "rds").best() == "2 ★"
+    quit(game)
+  })
+}

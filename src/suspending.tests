@@ -127,6 +127,26 @@ test "Ctrl-Z waits its turn behind another game's save" with scenarios {
   })
 }
 
+test "with everything saved, Ctrl-Z doesn't wait behind another game's save" with scenarios {
+  at_home(() => {
+    game = open("4")
+    game.type_text("w")
+    wait(1s)
+    during_anothers_save(() => {
+      start = Clock.monotonic()
+      suspend(game)
+      expect Clock.monotonic() - start < 1s
+      game.signal(:cont)
+      wait(50ms)
+      shown = screen_of(game)
+      expect shown.has_moves(4, 1)
+      expect not shown.text.contains(unread) and not shown.text.contains(unsaved)
+    })
+
+    quit(game)
+  })
+}
+
 test "a game that's suspended during a save doesn't hold up another" with scenarios {
   at_home(() => {
     first = open("4")
@@ -179,6 +199,20 @@ test "whenever Ctrl-Z comes, on any disk, others can save, and my move is saved 
       expect saved_progress().play(4)?.present.moves.size == moves
     }
 
+    quit(game)
+  })
+}
+
+test "Ctrl-Z leaves the list open, and drops the question about clearing" with scenarios {
+  at_home(() => {
+    game = open("4")
+    suspend(game, "wamx")
+    game.signal(:cont)
+    wait(50ms)
+    back = screen_of(game)
+    expect back.chosen() == "> 4 Brake Street par 9 started" and back.question() is none
+    expect press(game, "x").question() == "Press x again to clear Brake Street."
+    expect press(game, "m").has_moves(4, 2)
     quit(game)
   })
 }

@@ -36,6 +36,18 @@ test "rubbish is put aside, and the game says so just once" with scenarios {
   })
 }
 
+test "the warning of damage stays through a save, another town and the list" with scenarios {
+  at_home(() => {
+    quit(open("1"), "ds")
+    write_file("home/.grit-sack/progress", "rubbish")
+    game = open()
+    expect press(game, "dsn").has_moves(2, 0) and screen_of(game).text.contains(unread)
+    expect press(game, "m").listed().size == 16 and screen_of(game).text.contains(unread)
+    quit(game)
+    expect last_words(game) == [unread_line, "To come back to Two Porches, run: grit-sack 2"]
+  })
+}
+
 test "if nothing can be saved, the game says so, and remembers until I quit" with scenarios {
   at_home(() => {
     write_file("home/.grit-sack", "mine")

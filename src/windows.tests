@@ -33,6 +33,15 @@ test "a window that's too small asks for a size that's just enough" {
     and exact.look().sidebar == roomy.look().sidebar
 }
 
+test "the keys still work behind the request for a larger window" {
+  var player = Player(atlas.page(16), (60, 20))
+  request = player.look()
+  expect request.text.contains("This town needs a window of 79 by 23.")
+  expect player.play("wsau") == request
+  player.session.resize((80, 24))
+  expect player.look().has_moves(16, 2)
+}
+
 test "the first town's advice is whole in a narrow window" {
   var player = Player(atlas.page(1), (59, 40))
   expect player.look().text.contains("where you stop.")
