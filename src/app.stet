@@ -2,7 +2,7 @@
 import ./atlas { Page, TownNumber }
 import ./game { Game }
 import ./grid { Direction, Spot }
-import ./hint { Hint }
+import ./tips { Tip }
 import ./ledger { Contents }
 import ./memory { Memory }
 import ./neighbors { Neighbor }
@@ -28,7 +28,7 @@ pub type App {
   // A remark on the last key, or nothing.
   pub readonly notice: Text = "",
   // The tip for the game as it stands, once it has been asked for, since finding one can be slow.
-  tip: Hint? = none,
+  tip: Tip? = none,
   pub is_help_open: Bool = false,
   // The list of towns, while it's open.
   pub roster: Roster? = none,
@@ -45,7 +45,7 @@ pub type App {
   claim @memory.has_real_best(@page)
 
   // A tip that's given again is never out of date.
-  claim if @tip is some(known) { not @game.is_won() and known == hint.for_game(@game) }
+  claim if @tip is some(known) { not @game.is_won() and known == tips.for_game(@game) }
 
   // Each house has its neighbor, whose walk is safe on the grit that's shown, at every moment of
   // the animation.
@@ -439,7 +439,7 @@ pub fn undo_restores_attempt(app: App, is_pressed_twice: Bool) -> Bool {
     and changed.is_tipped == app.is_tipped
 }
 
-pub fn App.give_hint(edit self) {
+pub fn App.give_tip(edit self) {
   claim @follows_by_tip(old self)
 
   // A tip loses no move, even one that another game has made.
@@ -449,31 +449,19 @@ pub fn App.give_hint(edit self) {
   claim @is_tipped == (old @is_tipped or not @game.is_won())
 
   if @game.is_won() { return }
-  tip = @tip else hint.for_game(@game)
+  tip = @tip else tips.for_game(@game)
   @tip = tip
-  @notice = words_for(tip)
+  @notice = tip.words()
   @set_tipped(true)
 }
 
 // Asking again for a tip takes no search, even after the animation or a step that can't move her.
 pub fn asking_again_is_free(take app: App, direction: Direction) {
-  claim hint.for_game.calls.size <= 1
+  claim tips.for_game.calls.size <= 1
 
-  app.give_hint()
+  app.give_tip()
   app.glide_on()
   app.walk_neighbors()
   if app.game.position.after(app.game.puzzle.town, direction) is none { app.step(direction) }
-  app.give_hint()
+  app.give_tip()
 }
-
-fn words_for(tip: Hint) -> Text {
-  match tip {
-    :go(direction) => "Try {direction.name} {direction.arrow}"
-    :dead_end(undos) => "There's no way to win from here. Undo {undos.with_noun("move", "moves")} to get back on track."
-    :unsure(undos) =>
-      "It's hard to tell from here. Undo {undos.with_noun("move", "moves")} to get back on track."
-  }
-}
-
-// A search that gives up is too slow to reach from the screen in a test.
-expect words_for(:unsure(3)) == "It's hard to tell from here. Undo 3 moves to get back on track."

@@ -100,7 +100,7 @@ test "whatever two games do in a town, its last move, undo, restart or clearing 
       :slide(direction) => game.step(direction)
       :undo => game.undo()
       :restart => game.restart()
-      :tip => game.give_hint()
+      :tip => game.give_tip()
       :clear => game.clear(3, par: 4)
       :save => save_and_hear(edit game)
       :come_back => {
@@ -132,7 +132,7 @@ test "a tip loses no move, even if the clock has stopped" {
   save_and_hear(edit player)
   if each(false, true) { save_and_hear(edit asker) }
   for _ in 0..each(1, 3) {
-    asker.give_hint()
+    asker.give_tip()
     if asker.game.past.is_empty() { asker.restart() }
   }
 

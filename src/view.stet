@@ -82,7 +82,7 @@ fn handle_keys(edit app: App) {
   if is_letter_pressed('u') or is_letter_pressed('z') or ui.is_pressed(:backspace) { app.undo() }
 
   if is_letter_pressed('r') { app.restart() }
-  if is_letter_pressed('t') { app.give_hint() }
+  if is_letter_pressed('t') { app.give_tip() }
   if is_letter_pressed('n') or (app.game.is_won() and ui.is_pressed(:enter)) { app.next_town() }
   if is_letter_pressed('p') { app.previous_town() }
   if is_letter_pressed('m') { app.open_roster() }

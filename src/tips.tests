@@ -11,15 +11,15 @@ fn game_after(moves: Str) -> Game {
   attempt
 }
 
-test "on the recorded solution, the hint is its next move" {
+test "on the recorded solution, the tip is its next move" {
   expect for_game(game_after(each("", "R")), max_searched: 0) == :go(:right)
 }
 
-test "after a harmless detour, the hint goes on from there" {
+test "after a harmless detour, the tip goes on from there" {
   expect for_game(game_after("RL")) == :go(:right)
 }
 
-test "after a wasted scoop, the hint says how far to go back" {
+test "after a wasted scoop, the tip says how far to go back" {
   expect for_game(game_after("RDL")) == :dead_end(2)
   expect for_game(game_after("D")) == :dead_end(1)
 }
@@ -126,7 +126,7 @@ test "a tip that has searched all that it may goes back to the recorded solution
   }
 }
 
-test "t gives a hint, or says how far to undo" {
+test "t gives a tip, or says how far to undo" {
   page = screen.practice_page(puzzle_of("B=.H ..##", 1, "RR"))
   expect screen_after("t").contains("Try right")
   expect message_after(page, "t") == "Try right →"

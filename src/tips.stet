@@ -4,12 +4,12 @@ import ./grid { Direction }
 import ./position { Position }
 import ./solver { Solver }
 
-// How many positions one search may see, and how many different ones a hint may have seen when it
-// begins another. These keep a hint within about two seconds, and README.md gives them.
+// How many positions one search may see, and how many different ones a tip may have seen when it
+// begins another. These keep a tip within about two seconds, and README.md gives them.
 const max_positions = 300_000
 const max_positions_in_all = 1_200_000
 
-pub type Hint =
+pub type Tip =
   | go(Direction)
   // The town can't be won from here, and this many undos lead back to the latest position from
   // which it's known that it can.
@@ -17,11 +17,23 @@ pub type Hint =
   // The same, when the search couldn't tell whether there's a way on.
   | unsure(undos: Size)
 
+pub fn Tip.words(self) -> Text {
+  match self {
+    :go(direction) => "Try {direction.name} {direction.arrow}"
+    :dead_end(undos) => "There's no way to win from here. Undo {undos.with_noun("move", "moves")} to get back on track."
+    :unsure(undos) =>
+      "It's hard to tell from here. Undo {undos.with_noun("move", "moves")} to get back on track."
+  }
+}
+
+// A search that gives up is too slow to reach from the screen in a test.
+expect Tip.unsure(3).words() == "It's hard to tell from here. Undo 3 moves to get back on track."
+
 pub fn for_game(
   game: Game,
   max_searched: Size = max_positions,
   max_in_all: Size = max_positions_in_all,
-) -> Hint {
+) -> Tip {
   require not game.is_won()
 
   // The undos are of this attempt's moves.
