@@ -36,10 +36,10 @@ pub type App {
 }
   claim @game.puzzle == @page.puzzle
   claim every attempt in @abandoned {
-    attempt.game.puzzle == @page.puzzle and not attempt.game.past.is_empty()
+    attempt.game.puzzle == @page.puzzle and not attempt.game.moves.is_empty()
   }
   claim @game.stops_at_win() and every attempt in @abandoned { attempt.game.stops_at_win() }
-  claim @glide.is_empty() or not @game.past.is_empty()
+  claim @glide.is_empty() or not @game.moves.is_empty()
 
   // The best that's shown is the length of a real win, whatever was saved.
   claim @memory.has_real_best(@page)
@@ -72,7 +72,7 @@ pub proof fn nobody_is_shown_on_ice(app: App) {
 // Begins a town afresh, whatever is remembered of it.
 pub fn App.new(take page: Page, take memory: Memory = Memory.new()) -> App {
   proved require memory.has_real_best(page)
-  claim result.page == page and result.game.past.is_empty() and not result.is_gliding()
+  claim result.page == page and result.game.moves.is_empty() and not result.is_gliding()
   claim result.abandoned.is_empty()
 
   fresh = Game.new(page.puzzle)
@@ -91,7 +91,7 @@ spec fn App.is_up_to_date(self) -> Bool {
   @changed_at == @memory.changed_at(@page.number) and match @memory.known.play(@page.number) {
     some(play) => @game.is_played_by(@page.puzzle, play.present.moves)
       and play.value.describes_restarts(@page.puzzle, @abandoned)
-    none => @game.past.is_empty() and @abandoned.is_empty()
+    none => @game.moves.is_empty() and @abandoned.is_empty()
   }
 }
 
@@ -142,9 +142,9 @@ spec fn App.keeps_moves_of(self, before: App) -> Bool {
 // tip.
 spec fn App.has_scored_since(self, before: Memory) -> Bool {
   had_star = before.known.best(@page.number) is some(earlier) and earlier.has_star
-  earns_star = @game.past.size <= @page.puzzle.solution.size and not @is_tipped
+  earns_star = @game.moves.size <= @page.puzzle.solution.size and not @is_tipped
   @memory.known.best(@page.number) is some(best)
-    and best.moves.size <= @game.past.size
+    and best.moves.size <= @game.moves.size
     and best.has_star == (had_star or earns_star)
 }
 
@@ -243,7 +243,7 @@ spec fn App.has_no_attempt_in(self, town: TownNumber) -> Bool {
     and play.present.moves.is_empty()
     and not play.present.is_tipped
     and if town == @page.number {
-      @game.past.is_empty()
+      @game.moves.is_empty()
         and @abandoned.is_empty()
         and not @is_tipped
         and not @is_gliding()
@@ -375,7 +375,7 @@ pub fn App.walk_neighbors(edit self) {
 pub fn App.undo(edit self) {
   claim @follows(old self)
 
-  claim if not (old @game).past.is_empty() {
+  claim if not (old @game).moves.is_empty() {
     @game.past + [@game.position] == (old @game).past
       and @abandoned == old @abandoned
       and @is_tipped == old @is_tipped
@@ -387,7 +387,7 @@ pub fn App.undo(edit self) {
 
   claim @page == old @page and not @is_gliding()
 
-  can_undo = not @game.past.is_empty() or not @abandoned.is_empty()
+  can_undo = not @game.moves.is_empty() or not @abandoned.is_empty()
   if not @game.undo() and @abandoned.pop() is some(attempt) {
     @game = attempt.game
     @is_tipped = attempt.is_tipped
@@ -401,12 +401,12 @@ pub fn App.undo(edit self) {
 }
 
 pub fn App.restart(edit self) {
-  claim if (old @game).past.is_empty() { @follows_by_tip(old self) } else { @follows(old self) }
+  claim if (old @game).moves.is_empty() { @follows_by_tip(old self) } else { @follows(old self) }
 
-  claim @page == old @page and @game.past.is_empty() and not @is_gliding() and not @is_tipped
+  claim @page == old @page and @game.moves.is_empty() and not @is_gliding() and not @is_tipped
 
   // No attempt is lost, and a restart with no moves made is no step for undo.
-  claim if (old @game).past.is_empty() {
+  claim if (old @game).moves.is_empty() {
     @game == old @game and @abandoned == old @abandoned and @keeps_moves_of(old self)
   } else {
     @abandoned
@@ -414,7 +414,7 @@ pub fn App.restart(edit self) {
   }
 
   var abandoned = copy @abandoned
-  has_moves = not @game.past.is_empty()
+  has_moves = not @game.moves.is_empty()
   if has_moves {
     abandoned.push(Frozen.of(Abandoned { game: @game, is_tipped: @is_tipped }))
   } else {
@@ -427,7 +427,7 @@ pub fn App.restart(edit self) {
 
 // Undo after a restart restores the whole game with its moves, even if r was pressed twice.
 pub fn undo_restores_attempt(app: App, is_pressed_twice: Bool) -> Bool {
-  require not app.game.past.is_empty()
+  require not app.game.moves.is_empty()
   claim result
 
   var changed = copy app

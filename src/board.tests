@@ -74,7 +74,7 @@ fn expect_board_shows(seen: Screen, model: Game) {
 
 fn expect_words_show(seen: Screen, model: Game, wins: [Size]) {
   (streets, now) = (model.puzzle.town, model.position)
-  (moves, par) = (model.past.size, model.puzzle.solution.size)
+  (moves, par) = (model.moves.size, model.puzzle.solution.size)
   var sidebar: List<Text> = ["Scoops: {now.scoops}"]
   sidebar.push(("● ".repeat(now.scoops) + "○ ".repeat(model.puzzle.scoops - now.scoops)).trim())
   sidebar.push("Moves: {moves} (par {par})")
@@ -119,7 +119,7 @@ test "the screen is true at each move of each town's solution, and of undoing it
   var player = Player(page), model = Game.new(page.puzzle), wins = List<Size>()
   for direction in page.puzzle.solution {
     expect model.step(direction)
-    if model.is_won() { wins.push(model.past.size) }
+    if model.is_won() { wins.push(model.moves.size) }
     expect_screen_shows(player.play(screen.arrow_key(direction)), model, wins)
   }
 
@@ -159,7 +159,7 @@ test "the screen is true after any moves, in any town" (number: TestTown, keys: 
     if key is :restart { model = Game.new(page.puzzle) }
     if model != before { history.push(before) }
     if key is :undo and history.pop() is some(earlier) { model = earlier }
-    if model.is_won() { wins.push(model.past.size) }
+    if model.is_won() { wins.push(model.moves.size) }
     expect_screen_shows(seen, model, wins)
   }
 }

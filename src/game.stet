@@ -10,6 +10,7 @@ pub type Game {
   pub readonly position: Position,
   // The position before each move so far.
   pub readonly past: List<Position> = [],
+  // Count the moves by this list, and use `past` only for its positions.
   pub readonly moves: List<Direction> = [],
 }
   // Every scoop that she set out with is in the sack or on the ground, however she moves and
@@ -51,7 +52,7 @@ pub spec fn Game.is_played_by(self, puzzle: Puzzle, moves: [Direction]) -> Bool 
 }
 
 pub fn Game.new(take puzzle: Puzzle) -> Game {
-  claim result.puzzle == puzzle and result.past.is_empty()
+  claim result.puzzle == puzzle and result.moves.is_empty()
 
   Game { position: puzzle.start(), puzzle }
 }

@@ -44,7 +44,7 @@ test "a later town's entries are tried when I go there, and aren't taken in agai
   set_time_limit(120s)
   saved: List<Entry> = [win_of(17, "U"), play_of(17, "U".repeat(20))]
   var player = player_in(16, saved)
-  expect player.play("n").text.contains(unread) and player.state.game.past.is_empty()
+  expect player.play("n").text.contains(unread) and player.state.game.moves.is_empty()
   player.hear_of(saved)
   expect player.look().best() is none and player.state.memory.known.play(17) is none
 }

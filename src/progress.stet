@@ -56,7 +56,7 @@ pub spec fn Attempt.describes(self, puzzle: Puzzle, game: Game, is_tipped: Bool)
 
 pub spec fn Play.describes_restarts(self, puzzle: Puzzle, abandoned: [Frozen<Abandoned>]) -> Bool {
   abandoned.size == @abandoned.size and every i, attempt in abandoned {
-    not attempt.game.past.is_empty()
+    not attempt.game.moves.is_empty()
       and @abandoned[i].describes(puzzle, attempt.game, attempt.is_tipped)
   }
 }

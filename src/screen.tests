@@ -191,7 +191,7 @@ pub type Keystroke = Input where it is not :wait(_) | :resize(_, _)
 pub fn Input.direction(self, game: Game) -> Direction? {
   match self {
     :slide(direction) => direction
-    :recorded_move => game.puzzle.solution.get(game.past.size)
+    :recorded_move => game.puzzle.solution.get(game.moves.size)
     else => none
   }
 }

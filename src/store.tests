@@ -70,7 +70,7 @@ test "the game that played a town doesn't bring it back once another has cleared
   var clearer = opened(1)
   clearer.clear(3, par: 4)
   for game in [clearer, player] { expect not save_to(home, game.memory).is_damaged }
-  expect opened(3).game.past.is_empty() and put_aside().is_empty()
+  expect opened(3).game.moves.is_empty() and put_aside().is_empty()
 }
 
 type Deed = slide(Direction) | undo | restart | tip | clear | save | come_back
@@ -133,7 +133,7 @@ test "a tip loses no move, even if the clock has stopped" {
   if each(false, true) { save_and_hear(edit asker) }
   for _ in 0..each(1, 3) {
     asker.give_tip()
-    if asker.game.past.is_empty() { asker.restart() }
+    if asker.game.moves.is_empty() { asker.restart() }
   }
 
   save_and_hear(edit asker)

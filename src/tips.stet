@@ -37,10 +37,10 @@ pub fn for_game(
   require not game.is_won()
 
   // The undos are of this attempt's moves.
-  claim if result is :dead_end(undos) | :unsure(undos) { 1 <= undos <= game.past.size }
+  claim if result is :dead_end(undos) | :unsure(undos) { 1 <= undos <= game.moves.size }
 
   followed = moves_followed(game)
-  if followed == game.past.size { return :go(game.puzzle.solution[followed]) }
+  if followed == game.moves.size { return :go(game.puzzle.solution[followed]) }
   var searches = Solver.new(game.puzzle.town)
   answer = searches.solve(game.position, max_searched)
   if answer is :solved(moves) { return :go(moves[0]) }
@@ -48,7 +48,7 @@ pub fn for_game(
   // A position that's too large to search may come between two that are solved, so this can't
   // bisect. It needn't search the recorded solution, which is known to win.
   var tried: Set<Position> = Set.of([game.position]), kept = followed
-  for index in reverse followed + 1..game.past.size {
+  for index in reverse followed + 1..game.moves.size {
     if searches.size() > max_in_all { break }
     earlier = game.past[index]
     if tried.add(earlier) and searches.solve(earlier, max_searched) is :solved(_) {
@@ -57,17 +57,17 @@ pub fn for_game(
     }
   }
 
-  undos = game.past.size - kept
+  undos = game.moves.size - kept
   if answer is :impossible { :dead_end(undos) } else { :unsure(undos) }
 }
 
 // How many of the player's first moves are those of the recorded solution.
 fn moves_followed(game: Game) -> Size {
-  claim result <= game.past.size
+  claim result <= game.moves.size
 
   positions = game.past + [game.position]
   for index, direction in game.puzzle.solution {
-    if index == game.past.size
+    if index == game.moves.size
         or positions[index].after(game.puzzle.town, direction) != positions[index + 1] {
       return index
     }

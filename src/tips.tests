@@ -111,7 +111,7 @@ test "whatever the limit on a search, the undos end at the latest tip that names
 }
 
 fn is_on_track(attempt: Game) -> Bool {
-  attempt.puzzle.replay().first_items(attempt.past.size + 1) == attempt.past + [attempt.position]
+  attempt.puzzle.replay().first_items(attempt.moves.size + 1) == attempt.past + [attempt.position]
 }
 
 test "a tip that has searched all that it may goes back to the recorded solution" (

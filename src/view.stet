@@ -156,7 +156,7 @@ fn sidebar(app: App) {
     ],
     wraps: false,
   )
-  ui.label("Moves: {app.game.past.size} (par {app.game.puzzle.solution.size})")
+  ui.label("Moves: {app.game.moves.size} (par {app.game.puzzle.solution.size})")
   if app.memory.known.best(app.page.number) is some(best) { ui.label("Best: {best.score()}") }
   ui.label("")
   for neighbor in app.neighbors {
@@ -173,7 +173,7 @@ fn sidebar(app: App) {
 
 fn message(app: App) {
   if app.game.is_won() and not app.is_gliding() {
-    praise = if app.game.past.size <= app.game.puzzle.solution.size {
+    praise = if app.game.moves.size <= app.game.puzzle.solution.size {
       ", and not a step wasted"
     } else {
       ""
