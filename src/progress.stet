@@ -100,6 +100,10 @@ pub fn Win.fits(self, puzzle: Puzzle) -> Bool {
   Game.replay(puzzle, @moves) is some(played) and played.is_won()
 }
 
+fn Win.improves_on(self, other: Win) -> Bool {
+  @moves.size < other.moves.size or (@has_star and not other.has_star)
+}
+
 fn Win.or_better(self, other: Win) -> Win {
   shorter = if other.moves.size < @moves.size { other } else { self }
   Win { ..shorter, has_star: @has_star or other.has_star }
@@ -182,16 +186,22 @@ pub fn Progress.pars(self) -> Map<TownNumber, Size> {
   pars
 }
 
-// Whether an entry is later than the one that's here, or is a better win.
+// Whether an entry has something that isn't here: a later attempt, a later tip in the same attempt,
+// a shorter win, a first star or a later stay.
 pub fn Progress.lacks(self, entry: Entry) -> Bool {
   match entry {
-    :play(play) => not (@play(play.town) is some(known) and not play.value.replaces(known.value))
-    :win(win) => not (@best(win.town) is some(known) and known.or_better(win) == known)
-    :stay(stay) => not (@last_stay is some(known) and known.at >= stay.at)
+    :play(play) => if @play(play.town) is some(known) {
+      play.value.replaces(known.value)
+    } else {
+      true
+    }
+    :win(win) => if @best(win.town) is some(known) { win.improves_on(known) } else { true }
+    :stay(stay) => is_later(stay.at, @last_stay?.at)
   }
 }
 
-// Keeps the later attempt and the better win, so entries may come in any order, and more than once.
+// Takes in whatever an entry has that's lacking here, so entries may come in any order, and more
+// than once.
 pub fn Progress.add(edit self, entry: Entry) {
   claim @keeps_scores_of(old self)
 
@@ -201,7 +211,7 @@ pub fn Progress.add(edit self, entry: Entry) {
     @best(town) == (old self).best(town) or (entry is :win(win) and win.town == town)
   }
 
-  // An attempt is replaced just by a later one in its own town.
+  // An attempt is replaced just by a later one in its own town, or by itself with a later tip.
   claim every town: TownNumber {
     @play(town)
       == if entry is :play(play)
