@@ -7,7 +7,7 @@ import ./ledger { Contents }
 import ./memory { Memory }
 import ./neighbors { Neighbor }
 import ./position { Position }
-import ./progress { Abandoned, Attempt, Win }
+import ./progress { Attempt, SavedAttempt, Win }
 import ./roster { Roster }
 
 pub type App {
@@ -17,7 +17,7 @@ pub type App {
   pub readonly is_tipped: Bool = false,
   // The attempts at this town that were restarted, earliest first. They're frozen, since the whole
   // state is copied for each key and each frame.
-  pub readonly abandoned: List<Frozen<Abandoned>> = [],
+  pub readonly abandoned: List<Frozen<Attempt>> = [],
   // When this attempt last changed, other than by a tip. The memory has a later time once it has
   // heard of another game's change to this town.
   changed_at: Moment? = none,
@@ -191,8 +191,8 @@ fn App.remember(edit self) {
 
   @memory.note_play(
     @page,
-    @abandoned.map(it => Attempt { moves: it.game.moves, is_tipped: it.is_tipped }),
-    Attempt { moves: @game.moves, is_tipped: @is_tipped },
+    @abandoned.map(it => SavedAttempt { moves: it.game.moves, is_tipped: it.is_tipped }),
+    SavedAttempt { moves: @game.moves, is_tipped: @is_tipped },
   )
   @changed_at = @memory.changed_at(@page.number)
   @score_any_win()
@@ -380,7 +380,7 @@ pub fn App.undo(edit self) {
       and @abandoned == old @abandoned
       and @is_tipped == old @is_tipped
   } else if not (old @abandoned).is_empty() {
-    @abandoned + [Frozen.of(Abandoned { game: @game, is_tipped: @is_tipped })] == old @abandoned
+    @abandoned + [Frozen.of(Attempt { game: @game, is_tipped: @is_tipped })] == old @abandoned
   } else {
     @game == old @game and @abandoned.is_empty()
   }
@@ -410,13 +410,13 @@ pub fn App.restart(edit self) {
     @game == old @game and @abandoned == old @abandoned and @keeps_moves_of(old self)
   } else {
     @abandoned
-      == old @abandoned + [Frozen.of(Abandoned { game: old @game, is_tipped: old @is_tipped })]
+      == old @abandoned + [Frozen.of(Attempt { game: old @game, is_tipped: old @is_tipped })]
   }
 
   var abandoned = copy @abandoned
   has_moves = not @game.moves.is_empty()
   if has_moves {
-    abandoned.push(Frozen.of(Abandoned { game: @game, is_tipped: @is_tipped }))
+    abandoned.push(Frozen.of(Attempt { game: @game, is_tipped: @is_tipped }))
   } else {
     @set_tipped(false)
   }

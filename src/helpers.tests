@@ -4,7 +4,7 @@ import ./atlas { TownNumber }
 import ./grid { Direction, Spot }
 import ./memory { Memory }
 import ./position { Position }
-import ./progress { Attempt, Entry, Play, Progress, Win }
+import ./progress { SavedAttempt, Entry, Play, Progress, Win }
 import ./puzzle { Puzzle }
 import ./town { Town }
 
@@ -35,7 +35,7 @@ pub fn puzzle_of(map: Str, scoops: Size, solution: Str) -> Puzzle {
 
 // `attempts` has a slash at each restart, as in "UL/L/".
 pub fn play_of(town: TownNumber, attempts: Str, second: u8 = 1) -> Entry {
-  var abandoned = attempts.split('/').map(letters => Attempt { moves: moves_of(letters) })
+  var abandoned = attempts.split('/').map(letters => SavedAttempt { moves: moves_of(letters) })
   present = abandoned.pop() else panic("there's always a last part")
   changed_at = Moment.from_seconds(second)
   :play(Frozen.of(Play { town, par: 20, abandoned, present, changed_at }))

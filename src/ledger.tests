@@ -1,5 +1,5 @@
 import ./helpers { play_of, progress_of, win_of }
-import ./progress { Attempt, Play, Stay }
+import ./progress { SavedAttempt, Play, Stay }
 
 fn sample() -> List<Entry> {
   [
@@ -32,7 +32,7 @@ test "a saved town that has had only a tip is read" {
   tipped = Play {
     town: 3,
     par: 4,
-    present: Attempt { is_tipped: true },
+    present: SavedAttempt { is_tipped: true },
     changed_at: none,
     tip_changed_at: Moment.from_seconds(1),
   }

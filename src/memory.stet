@@ -1,7 +1,7 @@
 // What one running game knows of the player's progress, from its own play and from what was saved.
 import ./atlas { Page, TownNumber }
 import ./ledger { Contents }
-import ./progress { Attempt, Entry, Play, Progress, Stay, Win }
+import ./progress { SavedAttempt, Entry, Play, Progress, Stay, Win }
 
 pub type Memory {
   pub readonly known: Progress = Progress.new(),
@@ -44,8 +44,8 @@ pub fn Memory.changed_at(self, town: TownNumber) -> Moment? { @known.play(town)?
 pub fn Memory.note_play(
   edit self,
   page: Page,
-  take abandoned: List<Attempt>,
-  take present: Attempt,
+  take abandoned: List<SavedAttempt>,
+  take present: SavedAttempt,
 ) {
   changed_at = @stamp_after(@changed_at(page.number))
   par = page.puzzle.solution.size

@@ -6,14 +6,15 @@ import ./game { Game }
 import ./grid { Direction }
 import ./puzzle { Puzzle }
 
-pub data Attempt { moves: List<Direction> = [], is_tipped: Bool = false }
+// The saved form of an `Attempt`.
+pub data SavedAttempt { moves: List<Direction> = [], is_tipped: Bool = false }
 
 // All that undo can reach in a town. `abandoned` has the restarted attempts, earliest first.
 pub data Play {
   town: TownNumber,
   par: Size,
-  abandoned: List<Attempt> = [],
-  present: Attempt = Attempt {},
+  abandoned: List<SavedAttempt> = [],
+  present: SavedAttempt = SavedAttempt {},
   // The time of its last move, undo, restart with moves or clearing, if it has had one.
   changed_at: Moment?,
   // The time that a tip was last given or wiped out, if that was since.
@@ -48,13 +49,13 @@ pub spec fn Play.has_moves_of(self, other: Play) -> Bool {
 pub fn Play.is_started(self) -> Bool { not @present.moves.is_empty() or not @abandoned.is_empty() }
 
 // A restarted attempt, as undo brings it back.
-pub data Abandoned { game: Game, is_tipped: Bool }
+pub data Attempt { game: Game, is_tipped: Bool }
 
-pub spec fn Attempt.describes(self, puzzle: Puzzle, game: Game, is_tipped: Bool) -> Bool {
+pub spec fn SavedAttempt.describes(self, puzzle: Puzzle, game: Game, is_tipped: Bool) -> Bool {
   game.is_played_by(puzzle, @moves) and @is_tipped == is_tipped
 }
 
-pub spec fn Play.describes_restarts(self, puzzle: Puzzle, abandoned: [Frozen<Abandoned>]) -> Bool {
+pub spec fn Play.describes_restarts(self, puzzle: Puzzle, abandoned: [Frozen<Attempt>]) -> Bool {
   abandoned.size == @abandoned.size and every i, attempt in abandoned {
     not attempt.game.moves.is_empty()
       and @abandoned[i].describes(puzzle, attempt.game, attempt.is_tipped)
@@ -62,12 +63,12 @@ pub spec fn Play.describes_restarts(self, puzzle: Puzzle, abandoned: [Frozen<Aba
 }
 
 // Returns the restarted attempts and the present one, or none if any of them doesn't fit the town.
-pub fn Play.replay(self, puzzle: Puzzle) -> (List<Frozen<Abandoned>>, Game)? {
+pub fn Play.replay(self, puzzle: Puzzle) -> (List<Frozen<Attempt>>, Game)? {
   claim if result is some((abandoned, played)) {
     @describes_restarts(puzzle, abandoned) and played.is_played_by(puzzle, @present.moves)
   }
 
-  claim every restarts: List<Frozen<Abandoned>> {
+  claim every restarts: List<Frozen<Attempt>> {
     every original: Game {
       if @describes_restarts(puzzle, restarts) and original.is_played_by(puzzle, @present.moves) {
         result is some((abandoned, played)) and abandoned == restarts and played == original
@@ -75,11 +76,11 @@ pub fn Play.replay(self, puzzle: Puzzle) -> (List<Frozen<Abandoned>>, Game)? {
     }
   }
 
-  var abandoned = List<Frozen<Abandoned>>()
+  var abandoned = List<Frozen<Attempt>>()
   for attempt in @abandoned {
     if attempt.moves.is_empty() { return none }
     played = try Game.replay(copy puzzle, attempt.moves)
-    abandoned.push(Frozen.of(Abandoned { game: played, is_tipped: attempt.is_tipped }))
+    abandoned.push(Frozen.of(Attempt { game: played, is_tipped: attempt.is_tipped }))
   }
 
   (abandoned, try Game.replay(puzzle, @present.moves))

@@ -4,7 +4,7 @@ import ./app { App }
 import ./atlas
 import ./grid { Direction }
 import ./helpers { progress_of, win_of }
-import ./progress { Abandoned, Progress }
+import ./progress { Attempt, Progress }
 
 fn disk_with_home() -> FakeDisk {
   var disk = FakeDisk.new()
@@ -75,7 +75,7 @@ test "the game that played a town doesn't bring it back once another has cleared
 
 type Deed = slide(Direction) | undo | restart | tip | clear | save | come_back
 
-fn attempts_of(game: App) -> (List<Frozen<Abandoned>>, List<Direction>) {
+fn attempts_of(game: App) -> (List<Frozen<Attempt>>, List<Direction>) {
   (game.abandoned, game.game.moves)
 }
 
