@@ -3,21 +3,17 @@ import ./atlas { Page, TownNumber }
 import ./game { Game }
 import ./grid { Direction, Spot }
 import ./tips { Tip }
+import ./history { Attempt, History }
 import ./ledger { Contents }
 import ./memory { Memory }
 import ./neighbors { Neighbor }
 import ./position { Position }
-import ./progress { Attempt, SavedAttempt, Win }
+import ./progress { Win }
 import ./roster { Roster }
 
 pub type App {
   pub readonly page: Page,
-  pub readonly game: Game,
-  // Whether a tip has been given in this attempt, even before moves that were undone.
-  pub readonly is_tipped: Bool = false,
-  // The attempts at this town that were restarted, earliest first. They're frozen, since the whole
-  // state is copied for each key and each frame.
-  pub readonly abandoned: List<Frozen<Attempt>> = [],
+  pub readonly history: History,
   // When this attempt last changed, other than by a tip. The memory has a later time once it has
   // heard of another game's change to this town.
   changed_at: Moment? = none,
@@ -34,25 +30,23 @@ pub type App {
   pub roster: Roster? = none,
   pub readonly memory: Memory,
 }
-  claim @game.puzzle == @page.puzzle
-  claim every attempt in @abandoned {
-    attempt.game.puzzle == @page.puzzle and not attempt.game.moves.is_empty()
-  }
-  claim @game.stops_at_win() and every attempt in @abandoned { attempt.game.stops_at_win() }
-  claim @glide.is_empty() or not @game.moves.is_empty()
+  claim @history.present.game.puzzle == @page.puzzle
+  claim @glide.is_empty() or not @history.present.game.moves.is_empty()
 
   // The best that's shown is the length of a real win, whatever was saved.
   claim @memory.has_real_best(@page)
 
   // A tip that's given again is never out of date.
-  claim if @tip is some(known) { not @game.is_won() and known == tips.for_game(@game) }
+  claim if @tip is some(known) {
+    not @history.present.game.is_won() and known == tips.for_game(@history.present.game)
+  }
 
   // Each house has its neighbor, whose walk is safe on the grit that's shown, at every moment of
   // the animation.
-  claim @neighbors.size == @game.puzzle.town.houses.size
+  claim @neighbors.size == @history.present.game.puzzle.town.houses.size
   claim every index, neighbor in @neighbors {
-    neighbor.house == @game.puzzle.town.houses[index]
-      and neighbor.fits(@game.puzzle.town, shown(@game, @glide))
+    neighbor.house == @history.present.game.puzzle.town.houses[index]
+      and neighbor.fits(@history.present.game.puzzle.town, shown(@history.present.game, @glide))
   }
 
 spec fn shown(game: Game, glide: [Spot]) -> Position {
@@ -64,39 +58,34 @@ pub proof fn nobody_is_shown_on_ice(app: App) {
   claim every neighbor in app.neighbors {
     neighbor.spot() == neighbor.house
       or (app.shown_position().visited.has(neighbor.house)
-        and app.shown_position().has_footing(app.game.puzzle.town, neighbor.spot())
-        and not app.game.puzzle.town.ground(neighbor.spot()).is_solid())
+        and app.shown_position().has_footing(app.game().puzzle.town, neighbor.spot())
+        and not app.game().puzzle.town.ground(neighbor.spot()).is_solid())
   }
 }
 
 // Begins a town afresh, whatever is remembered of it.
 pub fn App.new(take page: Page, take memory: Memory = Memory.new()) -> App {
   proved require memory.has_real_best(page)
-  claim result.page == page and result.game.moves.is_empty() and not result.is_gliding()
-  claim result.abandoned.is_empty()
+  claim result.page == page and result.history.is_empty() and not result.is_gliding()
 
-  fresh = Game.new(page.puzzle)
-  App { page, neighbors: neighbors.settled(fresh), game: fresh, memory }
+  history = History.new(page.puzzle)
+  App { page, neighbors: neighbors.settled(history.present.game), history, memory }
 }
+
+// The present attempt's game.
+pub fn App.game(self) -> read Game { @history.present.game }
 
 // Whether this town's attempt, its restarts and their tips are all in a memory.
 spec fn App.is_remembered_by(self, memory: Memory) -> Bool {
-  memory.known.play(@page.number) is some(play)
-    and play.present.describes(@page.puzzle, @game, @is_tipped)
-    and play.value.describes_restarts(@page.puzzle, @abandoned)
+  memory.known.play(@page.number) is some(play) and @history.is_saved_as(@page.puzzle, play.value)
 }
 
 // Whether the attempt on the screen is the latest that this game knows of.
 spec fn App.is_up_to_date(self) -> Bool {
   @changed_at == @memory.changed_at(@page.number) and match @memory.known.play(@page.number) {
-    some(play) => @game.is_played_by(@page.puzzle, play.present.moves)
-      and play.value.describes_restarts(@page.puzzle, @abandoned)
-    none => @game.moves.is_empty() and @abandoned.is_empty()
+    some(play) => @history.has_moves_of(@page.puzzle, play.value)
+    none => @history.is_empty()
   }
-}
-
-spec fn App.has_attempt_of(self, other: App) -> Bool {
-  @game == other.game and @is_tipped == other.is_tipped and @abandoned == other.abandoned
 }
 
 // What every key in a town has to do: leave the other towns' attempts alone, and keep every score.
@@ -107,7 +96,7 @@ spec fn App.keeps_the_rest_of(self, before: App) -> Bool {
 }
 
 spec fn App.is_unchanged_since(self, before: App) -> Bool {
-  @has_attempt_of(before) and @changed_at == before.changed_at and @memory == before.memory
+  @history == before.history and @changed_at == before.changed_at and @memory == before.memory
 }
 
 // A move, an undo or a restart that changes the attempt makes it the latest, and it's remembered.
@@ -142,9 +131,9 @@ spec fn App.keeps_moves_of(self, before: App) -> Bool {
 // tip.
 spec fn App.has_scored_since(self, before: Memory) -> Bool {
   had_star = before.known.best(@page.number) is some(earlier) and earlier.has_star
-  earns_star = @game.moves.size <= @page.puzzle.solution.size and not @is_tipped
+  earns_star = @game().moves.size <= @page.puzzle.solution.size and not @history.present.is_tipped
   @memory.known.best(@page.number) is some(best)
-    and best.moves.size <= @game.moves.size
+    and best.moves.size <= @game().moves.size
     and best.has_star == (had_star or earns_star)
 }
 
@@ -152,7 +141,9 @@ spec fn App.has_scored_since(self, before: Memory) -> Bool {
 pub fn App.resume(take page: Page, take memory: Memory) -> App {
   claim result.page == old page and not result.is_gliding() and result.is_up_to_date()
   claim every left: App {
-    if left.page == old page and left.is_remembered_by(old memory) { result.has_attempt_of(left) }
+    if left.page == old page and left.is_remembered_by(old memory) {
+      result.history == left.history
+    }
   }
 
   claim every town: TownNumber {
@@ -166,15 +157,12 @@ pub fn App.resume(take page: Page, take memory: Memory) -> App {
   memory.check(page)
   memory.note_stay(page.number)
   play = memory.known.play(page.number) else return App.new(page, memory)
-  (abandoned, played) = play.value.replay(page.puzzle) else panic("it was just checked")
-  is_tipped = play.present.is_tipped
+  history = History.replay(page.puzzle, play.value) else panic("it was just checked")
   var resumed = App {
     page,
-    is_tipped,
-    abandoned,
     changed_at: play.changed_at,
-    neighbors: neighbors.settled(played),
-    game: played,
+    neighbors: neighbors.settled(history.present.game),
+    history,
     memory,
   }
 
@@ -186,38 +174,36 @@ pub fn App.resume(take page: Page, take memory: Memory) -> App {
 // replace a later attempt from another game.
 fn App.remember(edit self) {
   claim @is_remembered_by(@memory) and @is_up_to_date() and @keeps_the_rest_of(old self)
-  claim if @game.is_won() { @has_scored_since(old @memory) }
+  claim if @game().is_won() { @has_scored_since(old @memory) }
   claim identical(self, App { ..old self, memory: @memory, changed_at: @changed_at })
 
-  @memory.note_play(
-    @page,
-    @abandoned.map(it => SavedAttempt { moves: it.game.moves, is_tipped: it.is_tipped }),
-    SavedAttempt { moves: @game.moves, is_tipped: @is_tipped },
-  )
+  @memory.note_play(@page, @history)
   @changed_at = @memory.changed_at(@page.number)
   @score_any_win()
 }
 
 fn App.set_tipped(edit self, is_tipped: Bool) {
   claim @follows_by_tip(old self) and @keeps_moves_of(old self)
-  claim identical(self, App { ..old self, is_tipped, memory: @memory })
+  claim identical(self, App { ..old self, history: @history, memory: @memory })
+  claim @history.present == Attempt { ..old @history.present, is_tipped }
+  claim @history.abandoned == old @history.abandoned
 
-  if @is_tipped == is_tipped { return }
-  @is_tipped = is_tipped
+  if @history.present.is_tipped == is_tipped { return }
+  @history.set_tipped(is_tipped)
   @memory.note_tip(@page, @changed_at, is_tipped)
 }
 
 // A win that's come back to counts again, which mends a best that was lost to damage.
 fn App.score_any_win(edit self) {
-  if not @game.is_won() { return }
+  if not @game().is_won() { return }
   par = @page.puzzle.solution.size
-  has_star = @game.moves.size <= par and not @is_tipped
-  @memory.note_win(Win { town: @page.number, par, moves: @game.moves, has_star })
+  has_star = @game().moves.size <= par and not @history.present.is_tipped
+  @memory.note_win(Win { town: @page.number, par, moves: @game().moves, has_star })
 }
 
 // Takes in what the saver has found, and the time.
 pub fn App.hear(edit self, found: Contents, is_unsaved: Bool, now: Moment) {
-  claim @has_attempt_of(old self) and @memory.known.keeps_scores_of(old @memory.known)
+  claim @history == old @history and @memory.known.keeps_scores_of(old @memory.known)
 
   @memory.learn_all(found, @page)
   @memory.is_unsaved = is_unsaved
@@ -243,9 +229,8 @@ spec fn App.has_no_attempt_in(self, town: TownNumber) -> Bool {
     and play.present.moves.is_empty()
     and not play.present.is_tipped
     and if town == @page.number {
-      @game.moves.is_empty()
-        and @abandoned.is_empty()
-        and not @is_tipped
+      @history.is_empty()
+        and not @history.present.is_tipped
         and not @is_gliding()
         and @is_up_to_date()
     }
@@ -255,7 +240,7 @@ spec fn App.has_no_attempt_in(self, town: TownNumber) -> Bool {
 spec fn App.differs_only_in(self, town: TownNumber, before: App) -> Bool {
   @page == before.page
     and @memory.known.last_stay == before.memory.known.last_stay
-    and (town == @page.number or @has_attempt_of(before))
+    and (town == @page.number or @history == before.history)
     and every other: TownNumber {
       @memory.known.best(other) == before.memory.known.best(other)
         and (other == town or @memory.known.play(other) == before.memory.known.play(other))
@@ -297,8 +282,12 @@ pub fn App.clear(edit self, town: TownNumber, par: Size) {
 
   @memory.note_clearing(town, par)
   if town == @page.number {
-    changed_at = @memory.changed_at(town)
-    self = App { ..App.new(@page, @memory), changed_at, roster: @roster }
+    @history = History.new(@page.puzzle)
+    @changed_at = @memory.changed_at(town)
+    @notice = ""
+    @tip = none
+    @glide.clear()
+    @neighbors = neighbors.settled(@history.present.game)
   }
 }
 
@@ -306,12 +295,12 @@ fn App.turn_to(edit self, number: TownNumber) { self = App.resume(atlas.page(num
 
 // The grit, the sack and the visits to show, which don't change until she's seen to stop.
 pub fn App.shown_position(self) -> read Position {
-  claim result == shown(@game, @glide)
+  claim result == shown(@game(), @glide)
 
-  if @is_gliding() { @game.past[@game.past.size - 1] } else { @game.position }
+  if @is_gliding() { @game().past[@game().past.size - 1] } else { @game().position }
 }
 
-pub fn App.shown_caretaker(self) -> Spot { @glide.first() else @game.position.caretaker }
+pub fn App.shown_caretaker(self) -> Spot { @glide.first() else @game().position.caretaker }
 
 pub fn App.is_gliding(self) -> Bool { not @glide.is_empty() }
 
@@ -319,32 +308,35 @@ pub fn App.step(edit self, direction: Direction) {
   claim @follows(old self)
 
   // After a win she can't slide. Before it, a key makes just the move that the rules give.
-  claim if (old @game).is_won() {
+  claim if (old self).game().is_won() {
     self == old self
-  } else if (old @game).position.after(@game.puzzle.town, direction) is some(next) {
-    @game.position == next and @game.past == (old @game).past + [(old @game).position]
+  } else if (old self).game().position.after(@game().puzzle.town, direction) is some(next) {
+    @game().position == next
+      and @game().past == (old self).game().past + [(old self).game().position]
   } else {
-    @game == old @game
+    @game() == (old self).game()
   }
 
-  claim @page == old @page and @abandoned == old @abandoned and @is_tipped == old @is_tipped
+  claim @page == old @page
+    and @history.abandoned == old @history.abandoned
+    and @history.present.is_tipped == old @history.present.is_tipped
 
   // A win counts from its key.
-  claim if @game.is_won() and not (old @game).is_won() { @has_scored_since(old @memory) }
+  claim if @game().is_won() and not (old self).game().is_won() { @has_scored_since(old @memory) }
 
-  if @game.is_won() { return }
+  if @game().is_won() { return }
   @end_glide()
-  before = copy @game.position
-  slide = before.slide(@game.puzzle.town, direction)
-  if @game.step(direction) {
-    @glide = before.squares_entered(@game.puzzle.town, direction)
+  before = copy @game().position
+  slide = before.slide(@game().puzzle.town, direction)
+  if @history.step(direction) {
+    @glide = before.squares_entered(@page.puzzle.town, direction)
     @tip = none
     @remember()
   }
 
   @notice = if slide.stopper is :steepness {
     "Too steep! Each square of slope takes two squares of run-up."
-  } else if @game.position.scoops == 0 {
+  } else if @game().position.scoops == 0 {
     "The sack is empty, so your stops leave no more grit."
   } else {
     ""
@@ -353,20 +345,22 @@ pub fn App.step(edit self, direction: Direction) {
 
 // Shows her one square further along her slide.
 pub fn App.glide_on(edit self) {
-  claim @game == old @game and @abandoned == old @abandoned
+  claim @history == old @history
 
   if @glide.size > 1 { _ = @glide.remove(0) } else { @end_glide() }
 }
 
 fn App.end_glide(edit self) {
-  prove every neighbor in @neighbors { neighbor.has_safe_trail(@game.puzzle.town, @game.position) }
+  prove every neighbor in @neighbors {
+    neighbor.has_safe_trail(@game().puzzle.town, @game().position)
+  }
 
   @glide.clear()
-  for edit neighbor in @neighbors { neighbor.reroute(@game) }
+  for edit neighbor in @neighbors { neighbor.reroute(@history.present.game) }
 }
 
 pub fn App.walk_neighbors(edit self) {
-  claim @game == old @game and @abandoned == old @abandoned
+  claim @history == old @history
 
   for edit neighbor in @neighbors { neighbor.walk() }
 }
@@ -375,68 +369,65 @@ pub fn App.walk_neighbors(edit self) {
 pub fn App.undo(edit self) {
   claim @follows(old self)
 
-  claim if not (old @game).moves.is_empty() {
-    @game.past + [@game.position] == (old @game).past
-      and @abandoned == old @abandoned
-      and @is_tipped == old @is_tipped
-  } else if not (old @abandoned).is_empty() {
-    @abandoned + [Frozen.of(Attempt { game: @game, is_tipped: @is_tipped })] == old @abandoned
+  claim if not (old self).game().moves.is_empty() {
+    @game().past + [@game().position] == (old self).game().past
+      and @history.abandoned == old @history.abandoned
+      and @history.present.is_tipped == old @history.present.is_tipped
+  } else if not (old @history.abandoned).is_empty() {
+    @history.abandoned + [Frozen.of(@history.present)] == old @history.abandoned
   } else {
-    @game == old @game and @abandoned.is_empty()
+    @history == old @history
   }
 
   claim @page == old @page and not @is_gliding()
 
-  can_undo = not @game.moves.is_empty() or not @abandoned.is_empty()
-  if not @game.undo() and @abandoned.pop() is some(attempt) {
-    @game = attempt.game
-    @is_tipped = attempt.is_tipped
-  }
-
-  @notice = if can_undo { "" } else { "There's nothing to undo." }
+  is_undone = @history.undo()
+  @notice = if is_undone { "" } else { "There's nothing to undo." }
   @tip = none
   @glide.clear()
-  @neighbors = neighbors.settled(@game)
-  if can_undo { @remember() }
+  @neighbors = neighbors.settled(@history.present.game)
+  if is_undone { @remember() }
 }
 
 pub fn App.restart(edit self) {
-  claim if (old @game).moves.is_empty() { @follows_by_tip(old self) } else { @follows(old self) }
+  claim if (old self).game().moves.is_empty() {
+    @follows_by_tip(old self)
+  } else {
+    @follows(old self)
+  }
 
-  claim @page == old @page and @game.moves.is_empty() and not @is_gliding() and not @is_tipped
+  claim @page == old @page
+    and @game().moves.is_empty()
+    and not @is_gliding()
+    and not @history.present.is_tipped
 
   // No attempt is lost, and a restart with no moves made is no step for undo.
-  claim if (old @game).moves.is_empty() {
-    @game == old @game and @abandoned == old @abandoned and @keeps_moves_of(old self)
+  claim if (old self).game().moves.is_empty() {
+    @game() == (old self).game()
+      and @history.abandoned == old @history.abandoned
+      and @keeps_moves_of(old self)
   } else {
-    @abandoned
-      == old @abandoned + [Frozen.of(Attempt { game: old @game, is_tipped: old @is_tipped })]
+    @history.abandoned == old @history.abandoned + [Frozen.of(old @history.present)]
   }
 
-  var abandoned = copy @abandoned
-  has_moves = not @game.moves.is_empty()
-  if has_moves {
-    abandoned.push(Frozen.of(Attempt { game: @game, is_tipped: @is_tipped }))
-  } else {
-    @set_tipped(false)
-  }
-
-  self = App { ..App.new(@page, @memory), abandoned, changed_at: @changed_at }
-  if has_moves { @remember() }
+  is_restarted = @history.restart()
+  @notice = ""
+  @tip = none
+  @glide.clear()
+  @neighbors = neighbors.settled(@history.present.game)
+  if is_restarted { @remember() } else { @set_tipped(false) }
 }
 
 // Undo after a restart restores the whole game with its moves, even if r was pressed twice.
 pub fn undo_restores_attempt(app: App, is_pressed_twice: Bool) -> Bool {
-  require not app.game.moves.is_empty()
+  require not app.game().moves.is_empty()
   claim result
 
   var changed = copy app
   changed.restart()
   if is_pressed_twice { changed.restart() }
   changed.undo()
-  changed.game == app.game
-    and changed.abandoned == app.abandoned
-    and changed.is_tipped == app.is_tipped
+  changed.history == app.history
 }
 
 pub fn App.give_tip(edit self) {
@@ -445,11 +436,11 @@ pub fn App.give_tip(edit self) {
   // A tip loses no move, even one that another game has made.
   claim @keeps_moves_of(old self)
 
-  claim @game == old @game and @abandoned == old @abandoned
-  claim @is_tipped == (old @is_tipped or not @game.is_won())
+  claim @game() == (old self).game() and @history.abandoned == old @history.abandoned
+  claim @history.present.is_tipped == (old @history.present.is_tipped or not @game().is_won())
 
-  if @game.is_won() { return }
-  tip = @tip else tips.for_game(@game)
+  if @game().is_won() { return }
+  tip = @tip else tips.for_game(@game())
   @tip = tip
   @notice = tip.words()
   @set_tipped(true)
@@ -462,6 +453,6 @@ pub fn asking_again_is_free(take app: App, direction: Direction) {
   app.give_tip()
   app.glide_on()
   app.walk_neighbors()
-  if app.game.position.after(app.game.puzzle.town, direction) is none { app.step(direction) }
+  if app.game().position.after(app.game().puzzle.town, direction) is none { app.step(direction) }
   app.give_tip()
 }

@@ -10,7 +10,7 @@ pub fn size(streets: Town) -> (Size, Size) {
 }
 
 pub fn draw(edit frame: Frame, state: App) {
-  streets = state.game.puzzle.town
+  streets = state.game().puzzle.town
   for y in 0..streets.height() {
     for x in 0..streets.width() {
       spot = Spot { x, y }
@@ -20,25 +20,25 @@ pub fn draw(edit frame: Frame, state: App) {
 
   draw_caretaker(edit frame, state)
   draw_neighbors(edit frame, state)
-  if not state.is_gliding() and not state.game.is_won() { draw_landings(edit frame, state) }
+  if not state.is_gliding() and not state.game().is_won() { draw_landings(edit frame, state) }
 }
 
 fn floor(state: App, spot: Spot) -> Sprite {
   if state.shown_position().grit.has(spot) { return art.grit }
-  art.ground_sprite(state.game.puzzle.town.ground(spot), spot)
+  art.ground_sprite(state.game().puzzle.town.ground(spot), spot)
 }
 
 // Marks where a step in each direction would end.
 fn draw_landings(edit frame: Frame, state: App) {
   for direction in Direction.all {
-    slide = state.game.position.slide(state.game.puzzle.town, direction)
+    slide = state.game().position.slide(state.game().puzzle.town, direction)
     if slide.length > 0 { art.draw_landing(edit frame, slide.end, direction) }
   }
 }
 
 fn draw_caretaker(edit frame: Frame, state: App) {
   spot = state.shown_caretaker()
-  is_inside = spot == state.game.puzzle.town.bakery
+  is_inside = spot == state.game().puzzle.town.bakery
   pose: art.Pose = if is_inside {
     :in_bakery
   } else if state.is_gliding() {
@@ -57,7 +57,7 @@ fn draw_neighbors(edit frame: Frame, state: App) {
     spot = neighbor.spot()
     if spot == neighbor.house { continue }
 
-    is_crowded = spot == state.game.puzzle.town.bakery
+    is_crowded = spot == state.game().puzzle.town.bakery
       or spot == state.shown_caretaker()
       or state.neighbors.count(other => other.spot() == spot) > 1
     if is_crowded {

@@ -130,8 +130,7 @@ test "just the towns with two x running on their rows are cleared, and the rest 
     found = App.resume(atlas.page(town), player.state.memory)
     kept = App.resume(atlas.page(town), keeper.state.memory)
     expected = if cleared.has(town) { App.new(atlas.page(town)) } else { copy kept }
-    expect found.game == expected.game and found.abandoned == expected.abandoned
-    expect found.is_tipped == expected.is_tipped
+    expect found.history == expected.history
     expect found.memory.known.best(town) == kept.memory.known.best(town)
   }
 }

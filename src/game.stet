@@ -1,4 +1,4 @@
-// One attempt at a puzzle, with its history.
+// A puzzle and the moves that have been made in it, which can be undone.
 import ./footpaths
 import ./grid { Direction }
 import ./position { Position }

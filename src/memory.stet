@@ -1,7 +1,8 @@
 // What one running game knows of the player's progress, from its own play and from what was saved.
 import ./atlas { Page, TownNumber }
+import ./history { History }
 import ./ledger { Contents }
-import ./progress { SavedAttempt, Entry, Play, Progress, Stay, Win }
+import ./progress { Entry, Play, Progress, Stay, Win }
 
 pub type Memory {
   pub readonly known: Progress = Progress.new(),
@@ -41,15 +42,15 @@ pub fn Memory.note_stay(edit self, town: TownNumber) {
 // When a town's attempt last changed, in any game, other than by a tip.
 pub fn Memory.changed_at(self, town: TownNumber) -> Moment? { @known.play(town)?.changed_at }
 
-pub fn Memory.note_play(
-  edit self,
-  page: Page,
-  take abandoned: List<SavedAttempt>,
-  take present: SavedAttempt,
-) {
-  changed_at = @stamp_after(@changed_at(page.number))
-  par = page.puzzle.solution.size
-  @replace_play(Play { town: page.number, par, abandoned, present, changed_at })
+pub fn Memory.note_play(edit self, page: Page, history: History) {
+  @replace_play(Play {
+    town: page.number,
+    par: page.puzzle.solution.size,
+    abandoned: history.abandoned.map(attempt => attempt.value.saved()),
+    present: history.present.saved(),
+    changed_at: @stamp_after(@changed_at(page.number)),
+  })
+
   @note_stay(page.number)
 }
 

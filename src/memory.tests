@@ -44,7 +44,7 @@ test "a later town's entries are tried when I go there, and aren't taken in agai
   set_time_limit(120s)
   saved: List<Entry> = [win_of(17, "U"), play_of(17, "U".repeat(20))]
   var player = player_in(16, saved)
-  expect player.play("n").text.contains(unread) and player.state.game.moves.is_empty()
+  expect player.play("n").text.contains(unread) and player.state.game().moves.is_empty()
   player.hear_of(saved)
   expect player.look().best() is none and player.state.memory.known.play(17) is none
 }
@@ -63,7 +63,7 @@ test "a change replaces the attempt that it follows, even if the clock has been 
 
 test "a change replaces the attempt that it follows, even one dated at the end of time" {
   changed_at = Moment.epoch() + forever
-  saved = Play { town: 1, par: 2, present: SavedAttempt { moves: [:right] }, changed_at }
+  saved = Play { town: 1, par: 2, present: progress.SavedAttempt { moves: [:right] }, changed_at }
   var player = player_in(1, [:play(Frozen.of(saved))])
   expect player.play("unp").sidebar.has("Moves: 0 (par 2)")
 }

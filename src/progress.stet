@@ -4,12 +4,13 @@ import json { Json }
 import ./atlas { TownNumber }
 import ./game { Game }
 import ./grid { Direction }
+import ./history { History }
 import ./puzzle { Puzzle }
 
 // The saved form of an `Attempt`.
 pub data SavedAttempt { moves: List<Direction> = [], is_tipped: Bool = false }
 
-// All that undo can reach in a town. `abandoned` has the restarted attempts, earliest first.
+// The saved form of a town's `History`.
 pub data Play {
   town: TownNumber,
   par: Size,
@@ -47,44 +48,6 @@ pub spec fn Play.has_moves_of(self, other: Play) -> Bool {
 }
 
 pub fn Play.is_started(self) -> Bool { not @present.moves.is_empty() or not @abandoned.is_empty() }
-
-// A restarted attempt, as undo brings it back.
-pub data Attempt { game: Game, is_tipped: Bool }
-
-pub spec fn SavedAttempt.describes(self, puzzle: Puzzle, game: Game, is_tipped: Bool) -> Bool {
-  game.is_played_by(puzzle, @moves) and @is_tipped == is_tipped
-}
-
-pub spec fn Play.describes_restarts(self, puzzle: Puzzle, abandoned: [Frozen<Attempt>]) -> Bool {
-  abandoned.size == @abandoned.size and every i, attempt in abandoned {
-    not attempt.game.moves.is_empty()
-      and @abandoned[i].describes(puzzle, attempt.game, attempt.is_tipped)
-  }
-}
-
-// Returns the restarted attempts and the present one, or none if any of them doesn't fit the town.
-pub fn Play.replay(self, puzzle: Puzzle) -> (List<Frozen<Attempt>>, Game)? {
-  claim if result is some((abandoned, played)) {
-    @describes_restarts(puzzle, abandoned) and played.is_played_by(puzzle, @present.moves)
-  }
-
-  claim every restarts: List<Frozen<Attempt>> {
-    every original: Game {
-      if @describes_restarts(puzzle, restarts) and original.is_played_by(puzzle, @present.moves) {
-        result is some((abandoned, played)) and abandoned == restarts and played == original
-      }
-    }
-  }
-
-  var abandoned = List<Frozen<Attempt>>()
-  for attempt in @abandoned {
-    if attempt.moves.is_empty() { return none }
-    played = try Game.replay(copy puzzle, attempt.moves)
-    abandoned.push(Frozen.of(Attempt { game: played, is_tipped: attempt.is_tipped }))
-  }
-
-  (abandoned, try Game.replay(puzzle, @present.moves))
-}
 
 pub data Win { town: TownNumber, par: Size, moves: List<Direction>, has_star: Bool }
 
@@ -133,7 +96,7 @@ pub fn Entry.town(self) -> TownNumber {
 
 pub fn Entry.fits(self, puzzle: Puzzle) -> Bool {
   match self {
-    :play(play) => play.value.replay(puzzle) is not none
+    :play(play) => History.replay(puzzle, play.value) is not none
     :win(win) => win.fits(puzzle)
     :stay(_) => true
   }

@@ -27,9 +27,7 @@ test "a player who keeps leaving a town sees what one who stays does" (
     if leaves { _ = leaver.play("naup") }
     expect leaver.look().rows == stayer.look().rows
     expect leaver.look().sidebar == stayer.look().sidebar
-    expect leaver.state.game == stayer.state.game
-    expect leaver.state.is_tipped == stayer.state.is_tipped
-    expect leaver.state.abandoned == stayer.state.abandoned
+    expect leaver.state.history == stayer.state.history
   }
 }
 

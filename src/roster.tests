@@ -66,7 +66,7 @@ test "q quits from the list, and no other key plays behind it" {
   expect (player.play("{key}") != opened) == "wskjmxWSKJMX".chars.has(key)
   expect player.session.has_quit() == (key is 'q' | 'Q')
   if key is not 'm' | 'M' | 'q' | 'Q' {
-    expect player.play("m") == before and not player.state.is_tipped
+    expect player.play("m") == before and not player.state.history.present.is_tipped
   }
 }
 

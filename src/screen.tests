@@ -199,7 +199,7 @@ pub fn Input.direction(self, game: Game) -> Direction? {
 // The game takes the input when the screen is next drawn.
 pub fn Player.send(edit self, input: Input) {
   match input {
-    :slide(_) | :recorded_move => if input.direction(@state.game) is some(direction) {
+    :slide(_) | :recorded_move => if input.direction(@state.game()) is some(direction) {
       @session.send_keys(arrow_key(direction))
     }
     :undo => @session.send_keys("u")

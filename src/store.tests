@@ -4,7 +4,8 @@ import ./app { App }
 import ./atlas
 import ./grid { Direction }
 import ./helpers { progress_of, win_of }
-import ./progress { Attempt, Progress }
+import ./history { Attempt }
+import ./progress { Progress }
 
 fn disk_with_home() -> FakeDisk {
   var disk = FakeDisk.new()
@@ -59,7 +60,7 @@ test "a save keeps what another game has saved since, and the attempt that chang
     _ = save_to(home, game.memory)
   }
 
-  expect opened(1).game == late.game and opened(3).game == elsewhere.game
+  expect opened(1).game() == late.game() and opened(3).game() == elsewhere.game()
   expect loaded().best(1) == early.memory.known.best(1)
 }
 
@@ -70,13 +71,13 @@ test "the game that played a town doesn't bring it back once another has cleared
   var clearer = opened(1)
   clearer.clear(3, par: 4)
   for game in [clearer, player] { expect not save_to(home, game.memory).is_damaged }
-  expect opened(3).game.moves.is_empty() and put_aside().is_empty()
+  expect opened(3).game().moves.is_empty() and put_aside().is_empty()
 }
 
 type Deed = slide(Direction) | undo | restart | tip | clear | save | come_back
 
 fn attempts_of(game: App) -> (List<Frozen<Attempt>>, List<Direction>) {
-  (game.abandoned, game.game.moves)
+  (game.history.abandoned, game.game().moves)
 }
 
 fn save_and_hear(edit game: App) {
@@ -110,19 +111,20 @@ test "whatever two games do in a town, its last move, undo, restart or clearing 
     }
 
     if deed is :come_back {
-      expect attempts_of(game) == attempts_of(latest) and game.is_tipped == latest.is_tipped
+      expect game.history == latest.history
       shows_latest[window] = true
     } else if deed is :clear or attempts_of(game) != attempts_of(before) {
       latest = game
       shows_latest = [window == 0, window == 1]
-    } else if game.is_tipped != before.is_tipped and shows_latest[window] {
+    } else if game.history.present.is_tipped != before.history.present.is_tipped
+        and shows_latest[window] {
       latest = game
     }
   }
 
   if is_saved_in_reverse { games.reverse() }
   for game in games { _ = save_to(home, game.memory) }
-  expect attempts_of(opened(3)) == attempts_of(latest) and opened(3).is_tipped == latest.is_tipped
+  expect opened(3).history == latest.history
 }
 
 test "a tip loses no move, even if the clock has stopped" {
@@ -133,11 +135,11 @@ test "a tip loses no move, even if the clock has stopped" {
   if each(false, true) { save_and_hear(edit asker) }
   for _ in 0..each(1, 3) {
     asker.give_tip()
-    if asker.game.moves.is_empty() { asker.restart() }
+    if asker.game().moves.is_empty() { asker.restart() }
   }
 
   save_and_hear(edit asker)
-  expect opened(3).game == player.game and not opened(3).is_tipped
+  expect opened(3).game() == player.game() and not opened(3).history.present.is_tipped
 }
 
 test "a damaged file is put aside once, and mended from what the game knows" {

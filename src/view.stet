@@ -83,7 +83,7 @@ fn handle_keys(edit app: App) {
 
   if is_letter_pressed('r') { app.restart() }
   if is_letter_pressed('t') { app.give_tip() }
-  if is_letter_pressed('n') or (app.game.is_won() and ui.is_pressed(:enter)) { app.next_town() }
+  if is_letter_pressed('n') or (app.game().is_won() and ui.is_pressed(:enter)) { app.next_town() }
   if is_letter_pressed('p') { app.previous_town() }
   if is_letter_pressed('m') { app.open_roster() }
 }
@@ -111,7 +111,7 @@ fn show_warning(app: App) {
 }
 
 fn screen(app: App, columns: Size, rows: Size) {
-  (board_columns, board_rows) = board.size(app.game.puzzle.town)
+  (board_columns, board_rows) = board.size(app.game().puzzle.town)
   needed_columns = board_columns + sidebar_columns
   fixed_rows = board_rows + title_and_key_rows
   if columns < needed_columns
@@ -156,11 +156,11 @@ fn sidebar(app: App) {
     ],
     wraps: false,
   )
-  ui.label("Moves: {app.game.moves.size} (par {app.game.puzzle.solution.size})")
+  ui.label("Moves: {app.game().moves.size} (par {app.game().puzzle.solution.size})")
   if app.memory.known.best(app.page.number) is some(best) { ui.label("Best: {best.score()}") }
   ui.label("")
   for neighbor in app.neighbors {
-    status = neighbor.status(app.game.puzzle.town, shown)
+    status = neighbor.status(app.game().puzzle.town, shown)
     ui.styled_text([
       Run { text: " {neighbor.person.name} ".pad_end(7), style: art.coat(neighbor.person) },
       Run {
@@ -172,8 +172,8 @@ fn sidebar(app: App) {
 }
 
 fn message(app: App) {
-  if app.game.is_won() and not app.is_gliding() {
-    praise = if app.game.moves.size <= app.game.puzzle.solution.size {
+  if app.game().is_won() and not app.is_gliding() {
+    praise = if app.game().moves.size <= app.game().puzzle.solution.size {
       ", and not a step wasted"
     } else {
       ""
@@ -184,7 +184,7 @@ fn message(app: App) {
       style: Style { color: :green, bold: true },
       align: :center,
     )
-  } else if app.notice.is_empty() or app.game.is_won() {
+  } else if app.notice.is_empty() or app.game().is_won() {
     ui.text(app.page.advice, align: :center)
   } else {
     ui.text(app.notice, style: Style { color: :yellow }, align: :center)
