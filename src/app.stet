@@ -1,4 +1,5 @@
 // The state of the interface, and what the player can do to it.
+import ./animation { Animation }
 import ./atlas { Page, TownNumber }
 import ./game { Game }
 import ./grid { Direction, Spot }
@@ -6,7 +7,6 @@ import ./tips { Tip }
 import ./history { Attempt, History }
 import ./ledger { Contents }
 import ./memory { Memory }
-import ./neighbors { Neighbor }
 import ./position { Position }
 import ./progress { Win }
 import ./roster { Roster }
@@ -17,10 +17,7 @@ pub type App {
   // When this attempt last changed, other than by a tip. The memory has a later time once it has
   // heard of another game's change to this town.
   changed_at: Moment? = none,
-  pub readonly neighbors: List<Neighbor>,
-  // A move is made at once, and shown afterward. These are the squares that she's yet to be shown
-  // sliding over, beginning with the one that she's shown on.
-  pub readonly glide: List<Spot> = [],
+  pub readonly animation: Animation,
   // A remark on the last key, or nothing.
   pub readonly notice: Text = "",
   // The tip for the game as it stands, once it has been asked for, since finding one can be slow.
@@ -31,7 +28,6 @@ pub type App {
   pub readonly memory: Memory,
 }
   claim @history.present.game.puzzle == @page.puzzle
-  claim @glide.is_empty() or not @history.present.game.moves.is_empty()
 
   // The best that's shown is the length of a real win, whatever was saved.
   claim @memory.has_real_best(@page)
@@ -41,21 +37,12 @@ pub type App {
     not @history.present.game.is_won() and known == tips.for_game(@history.present.game)
   }
 
-  // Each house has its neighbor, whose walk is safe on the grit that's shown, at every moment of
-  // the animation.
-  claim @neighbors.size == @history.present.game.puzzle.town.houses.size
-  claim every index, neighbor in @neighbors {
-    neighbor.house == @history.present.game.puzzle.town.houses[index]
-      and neighbor.fits(@history.present.game.puzzle.town, shown(@history.present.game, @glide))
-  }
-
-spec fn shown(game: Game, glide: [Spot]) -> Position {
-  if glide.is_empty() { game.position } else { game.past.last() else game.position }
-}
+  // Every neighbor's walk is safe, at every moment of the animation.
+  claim @animation.fits(@history.present.game)
 
 // No neighbor is ever shown on bare ice, in another's house, or out of doors before their visit.
 pub proof fn nobody_is_shown_on_ice(app: App) {
-  claim every neighbor in app.neighbors {
+  claim every neighbor in app.animation.neighbors {
     neighbor.spot() == neighbor.house
       or (app.shown_position().visited.has(neighbor.house)
         and app.shown_position().has_footing(app.game().puzzle.town, neighbor.spot())
@@ -69,7 +56,7 @@ pub fn App.new(take page: Page, take memory: Memory = Memory.new()) -> App {
   claim result.page == page and result.history.is_empty() and not result.is_gliding()
 
   history = History.new(page.puzzle)
-  App { page, neighbors: neighbors.settled(history.present.game), history, memory }
+  App { page, animation: Animation.at_rest(history.present.game), history, memory }
 }
 
 // The present attempt's game.
@@ -161,7 +148,7 @@ pub fn App.resume(take page: Page, take memory: Memory) -> App {
   var resumed = App {
     page,
     changed_at: play.changed_at,
-    neighbors: neighbors.settled(history.present.game),
+    animation: Animation.at_rest(history.present.game),
     history,
     memory,
   }
@@ -286,23 +273,15 @@ pub fn App.clear(edit self, town: TownNumber, par: Size) {
     @changed_at = @memory.changed_at(town)
     @notice = ""
     @tip = none
-    @glide.clear()
-    @neighbors = neighbors.settled(@history.present.game)
+    @animation = Animation.at_rest(@history.present.game)
   }
 }
 
 fn App.turn_to(edit self, number: TownNumber) { self = App.resume(atlas.page(number), @memory) }
 
-// The grit, the sack and the visits to show, which don't change until she's seen to stop.
-pub fn App.shown_position(self) -> read Position {
-  claim result == shown(@game(), @glide)
-
-  if @is_gliding() { @game().past[@game().past.size - 1] } else { @game().position }
-}
-
-pub fn App.shown_caretaker(self) -> Spot { @glide.first() else @game().position.caretaker }
-
-pub fn App.is_gliding(self) -> Bool { not @glide.is_empty() }
+pub fn App.shown_position(self) -> read Position { @animation.shown_position(@game()) }
+pub fn App.shown_caretaker(self) -> Spot { @animation.shown_caretaker(@game()) }
+pub fn App.is_gliding(self) -> Bool { @animation.is_gliding() }
 
 pub fn App.step(edit self, direction: Direction) {
   claim @follows(old self)
@@ -325,11 +304,11 @@ pub fn App.step(edit self, direction: Direction) {
   claim if @game().is_won() and not (old self).game().is_won() { @has_scored_since(old @memory) }
 
   if @game().is_won() { return }
-  @end_glide()
+  @animation.end_glide(@history.present.game)
   before = copy @game().position
   slide = before.slide(@game().puzzle.town, direction)
   if @history.step(direction) {
-    @glide = before.squares_entered(@page.puzzle.town, direction)
+    @animation.begin_glide(before.squares_entered(@page.puzzle.town, direction))
     @tip = none
     @remember()
   }
@@ -343,26 +322,16 @@ pub fn App.step(edit self, direction: Direction) {
   }
 }
 
-// Shows her one square further along her slide.
 pub fn App.glide_on(edit self) {
   claim @history == old @history
 
-  if @glide.size > 1 { _ = @glide.remove(0) } else { @end_glide() }
-}
-
-fn App.end_glide(edit self) {
-  prove every neighbor in @neighbors {
-    neighbor.has_safe_trail(@game().puzzle.town, @game().position)
-  }
-
-  @glide.clear()
-  for edit neighbor in @neighbors { neighbor.reroute(@history.present.game) }
+  @animation.glide_on(@history.present.game)
 }
 
 pub fn App.walk_neighbors(edit self) {
   claim @history == old @history
 
-  for edit neighbor in @neighbors { neighbor.walk() }
+  @animation.walk_neighbors()
 }
 
 // Takes back the last move, or else the restart that began this attempt.
@@ -384,8 +353,7 @@ pub fn App.undo(edit self) {
   is_undone = @history.undo()
   @notice = if is_undone { "" } else { "There's nothing to undo." }
   @tip = none
-  @glide.clear()
-  @neighbors = neighbors.settled(@history.present.game)
+  @animation = Animation.at_rest(@history.present.game)
   if is_undone { @remember() }
 }
 
@@ -413,8 +381,7 @@ pub fn App.restart(edit self) {
   is_restarted = @history.restart()
   @notice = ""
   @tip = none
-  @glide.clear()
-  @neighbors = neighbors.settled(@history.present.game)
+  @animation = Animation.at_rest(@history.present.game)
   if is_restarted { @remember() } else { @set_tipped(false) }
 }
 

@@ -51,7 +51,7 @@ fn draw_caretaker(edit frame: Frame, state: App) {
 }
 
 fn draw_neighbors(edit frame: Frame, state: App) {
-  for index, neighbor in state.neighbors {
+  for index, neighbor in state.animation.neighbors {
     is_visited = state.shown_position().visited.has(neighbor.house)
     art.draw_house(edit frame, neighbor.house, neighbor.person, is_visited)
     spot = neighbor.spot()
@@ -59,7 +59,7 @@ fn draw_neighbors(edit frame: Frame, state: App) {
 
     is_crowded = spot == state.game().puzzle.town.bakery
       or spot == state.shown_caretaker()
-      or state.neighbors.count(other => other.spot() == spot) > 1
+      or state.animation.neighbors.count(other => other.spot() == spot) > 1
     if is_crowded {
       art.draw_badge(edit frame, spot, neighbor.person, index)
     } else {

@@ -1,4 +1,5 @@
 import ./helpers { play_of, win_of }
+import ./progress { SavedAttempt }
 import ./screen { Player, unread }
 
 fn player_in(town: TownNumber, saved: [Entry]) -> Player {
@@ -63,7 +64,7 @@ test "a change replaces the attempt that it follows, even if the clock has been 
 
 test "a change replaces the attempt that it follows, even one dated at the end of time" {
   changed_at = Moment.epoch() + forever
-  saved = Play { town: 1, par: 2, present: progress.SavedAttempt { moves: [:right] }, changed_at }
+  saved = Play { town: 1, par: 2, present: SavedAttempt { moves: [:right] }, changed_at }
   var player = player_in(1, [:play(Frozen.of(saved))])
   expect player.play("unp").sidebar.has("Moves: 0 (par 2)")
 }

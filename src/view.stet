@@ -1,6 +1,7 @@
 // What the screen shows, and what each key does.
 import extra/term_ui as ui
 import extra/tui { Key, Run, Style }
+import ./animation { slide_pace, walking_pace }
 import ./app { App }
 import ./art
 import ./board
@@ -8,10 +9,6 @@ import ./grid { Direction }
 import ./help
 
 const sidebar_columns = 24
-
-// How long it takes to cross one square.
-const slide_pace = 35ms
-const walking_pace = 150ms
 
 // The title takes one row, and the keys take two, or else one and a gap.
 const title_and_key_rows = 3
@@ -41,8 +38,7 @@ pub fn show(edit app: App) {
   ui.with_size((columns, rows) => screen(app, columns, rows))
   handle_keys(edit app)
   if app.is_gliding() and ui.every("slide", slide_pace) { app.glide_on() }
-  is_anyone_walking = app.neighbors.any(neighbor => neighbor.is_walking())
-  if is_anyone_walking and ui.every("walk", walking_pace) { app.walk_neighbors() }
+  if app.animation.is_anyone_walking() and ui.every("walk", walking_pace) { app.walk_neighbors() }
 }
 
 fn show_roster(edit app: App) {
@@ -159,7 +155,7 @@ fn sidebar(app: App) {
   ui.label("Moves: {app.game().moves.size} (par {app.game().puzzle.solution.size})")
   if app.memory.known.best(app.page.number) is some(best) { ui.label("Best: {best.score()}") }
   ui.label("")
-  for neighbor in app.neighbors {
+  for neighbor in app.animation.neighbors {
     status = neighbor.status(app.game().puzzle.town, shown)
     ui.styled_text([
       Run { text: " {neighbor.person.name} ".pad_end(7), style: art.coat(neighbor.person) },

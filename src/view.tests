@@ -71,7 +71,7 @@ test "however keys and time interleave, neighbors are shown at home or on safe g
     player.send(input)
     _ = player.look()
     shown = player.state.shown_position()
-    for neighbor in player.state.neighbors {
+    for neighbor in player.state.animation.neighbors {
       is_safe = shown.visited.has(neighbor.house)
         and shown.has_footing(player.state.page.puzzle.town, neighbor.spot())
       expect neighbor.spot() == neighbor.house or is_safe
