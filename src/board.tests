@@ -10,7 +10,7 @@ import ./town { Ground }
 // It has every kind of square, which no town of the tour does.
 const sampler = "..v..# .<.>.. ..^... B=.H.="
 
-fn sampler_page() -> Page { screen.practice_page(puzzle_of(sampler, 5, "RR")) }
+pub fn sampler_page() -> Page { screen.practice_page(puzzle_of(sampler, 5, "RR")) }
 
 test "each square is drawn as its map has it, with slopes pointing uphill" {
   var player = Player(sampler_page())
@@ -107,9 +107,9 @@ fn expect_screen_shows(seen: Screen, model: Game, wins: [Size] = []) {
 }
 
 // Town 0 is the sampler.
-type TestTown = Int where 0 <= it <= 16
+pub type TestTown = Int where 0 <= it <= 16
 
-fn test_page(number: TestTown) -> Page {
+pub fn test_page(number: TestTown) -> Page {
   if number == 0 { sampler_page() } else { atlas.page(number) }
 }
 
@@ -141,7 +141,7 @@ test "nothing is drawn in its background's color, however few colors the termina
 }
 
 // A tip draws nothing on the board, and is slow to find in the larger towns.
-type TiplessKey = Keystroke where it is not :tip
+pub type TiplessKey = Keystroke where it is not :tip
 
 test "the screen is true after any moves, in any town" (number: TestTown, keys: List<TiplessKey>) {
   set_time_limit(120s)
@@ -162,95 +162,6 @@ test "the screen is true after any moves, in any town" (number: TestTown, keys: 
     if model.is_won() { wins.push(model.moves.size) }
     expect_screen_shows(seen, model, wins)
   }
-}
-
-// Checks any frame by what's on the screen alone, as a player would judge it.
-fn expect_nobody_slips(seen: Screen, sack: Size) {
-  squares = seen.squares()
-  for square in squares {
-    for initial in square.people {
-      expect square.floor is '*' | '=' | 'B' and seen.sightings(initial) == [square.spot]
-      expect squares.any(home => home.door == "{initial}✓")
-    }
-  }
-
-  for line in seen.sidebar.filter(it => it.ends_with("at the bakery")) {
-    expect squares.any(square => square.floor == 'B' and square.people.has(line.char_list()[0]))
-  }
-
-  expect seen.caretakers().size == 1
-  expect seen.sidebar[0] == "Scoops: {sack - seen.map().count("*")}"
-}
-
-// Someone who isn't seen out of doors is at home.
-fn whereabouts(seen: Screen) -> List<Spot> {
-  seen.squares().filter(square => square.floor == 'H').map(home => {
-    seen.sightings(home.door.char_list()[0]).first() else home.spot
-  })
-}
-
-// Lets time pass a frame at a time. Nobody may slip, or skip a square.
-fn watch(edit player: Player, max_frames: Size) {
-  var before = player.look()
-  for _ in 0..max_frames {
-    expect_nobody_slips(before, player.state.page.puzzle.scoops)
-    player.session.advance(player.session.next_timeout() else return)
-    after = player.look()
-    expect before.caretakers()[0].distance(after.caretakers()[0]) <= 1
-    for index, spot in whereabouts(before) { expect spot.distance(whereabouts(after)[index]) <= 1 }
-    before = after
-  }
-
-  expect_nobody_slips(before, player.state.page.puzzle.scoops)
-}
-
-test "in each town, neighbors walk a square at a time on grit and shelter, at any pace of play" {
-  set_time_limit(120s)
-  page = test_page(each(0..=16))
-  frames_per_move = each(0, 3, 1000)
-  var player = Player(page)
-  for direction in page.puzzle.solution {
-    player.session.send_keys(screen.arrow_key(direction))
-    watch(edit player, frames_per_move)
-  }
-
-  watch(edit player, 1000)
-  expect whereabouts(player.look()).all(spot => spot == page.puzzle.town.bakery)
-}
-
-test "nobody slips in any town, however moves and frames interleave" (
-  number: TestTown,
-  skipped: u8,
-  keys: List<(TiplessKey, u8)>,
-) {
-  set_time_limit(120s)
-  page = test_page(number)
-  var player = Player(page)
-
-  // Random moves seldom bring anyone out, so this begins partway through the solution.
-  solution = page.puzzle.solution
-  for direction in solution[..solution.size - 1 - skipped % solution.size] {
-    player.state.step(direction)
-  }
-
-  for (key, frames) in keys.first_items(20) {
-    player.send(key)
-    watch(edit player, frames % 16)
-  }
-}
-
-test "she's seen on each square of a slide, with no arrows, and the patch falls at its end" {
-  var player = Player(sampler_page())
-  _ = player.play("w")
-  player.session.send_keys("d")
-  for x in 1..=4 {
-    seen = player.look()
-    expect seen.caretakers() == [at(x, 0)] and seen.map().count("*") == 1
-    expect seen.squares().all(square => square.landing is none)
-    player.session.advance(player.session.next_timeout() else panic("she's still sliding"))
-  }
-
-  expect player.look().rows[0][4].floor == '*'
 }
 
 test "a full bakery still shows its sign" {
