@@ -16,9 +16,9 @@ import ./tips { Tip }
 pub type App {
   pub readonly page: Page,
   pub readonly history: History,
-  // When this attempt last changed, other than by a tip. The memory has a later time once it has
-  // heard of another game's change to this town.
-  changed_at: Moment? = none,
+  // When this window's history last changed, other than by a tip. `memory.latest_change_in` gives a
+  // later time once this game has heard of another's change to the town.
+  history_changed_at: Moment? = none,
   pub readonly animation: Animation,
   // A remark on the last key, or nothing.
   pub readonly notice: Text = "",

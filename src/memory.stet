@@ -39,8 +39,9 @@ pub fn Memory.note_stay(edit self, town: TownNumber) {
   @note(:stay(Stay { town, at: @stamp_after(@known.last_stay?.at) }))
 }
 
-// When a town's attempt last changed, in any game, other than by a tip.
-pub fn Memory.changed_at(self, town: TownNumber) -> Moment? { @known.play(town)?.changed_at }
+// The time of the latest change to a town's attempt that this game knows of, whichever game made
+// it. A tip is no such change.
+pub fn Memory.latest_change_in(self, town: TownNumber) -> Moment? { @known.play(town)?.changed_at }
 
 pub fn Memory.note_play(edit self, page: Page, history: History) {
   @replace_play(Play {
@@ -48,7 +49,7 @@ pub fn Memory.note_play(edit self, page: Page, history: History) {
     par: page.puzzle.solution.size,
     abandoned: history.abandoned.map(attempt => attempt.value.saved()),
     present: history.present.saved(),
-    changed_at: @stamp_after(@changed_at(page.number)),
+    changed_at: @stamp_after(@latest_change_in(page.number)),
   })
 
   @note_stay(page.number)
@@ -57,7 +58,7 @@ pub fn Memory.note_play(edit self, page: Page, history: History) {
 // Notes that a tip was given or wiped out in the attempt that last changed at `changed_at`. If that
 // one has been replaced since, its tip is of no account.
 pub fn Memory.note_tip(edit self, page: Page, changed_at: Moment?, is_tipped: Bool) {
-  if changed_at == @changed_at(page.number) {
+  if changed_at == @latest_change_in(page.number) {
     var play = @known.play(page.number).map(it => copy it.value)
       else Play { town: page.number, par: page.puzzle.solution.size, changed_at: none }
     play.present.is_tipped = is_tipped
@@ -71,7 +72,7 @@ pub fn Memory.note_tip(edit self, page: Page, changed_at: Moment?, is_tipped: Bo
 // This leaves an empty attempt. With none at all, the old one would come back from the saved file,
 // or from another game.
 pub fn Memory.note_clearing(edit self, town: TownNumber, par: Size) {
-  @replace_play(Play { town, par, changed_at: @stamp_after(@changed_at(town)) })
+  @replace_play(Play { town, par, changed_at: @stamp_after(@latest_change_in(town)) })
 }
 
 fn Memory.replace_play(edit self, take play: Play) {

@@ -37,7 +37,7 @@ pub fn App.clear(edit self, town: TownNumber, par: Size) {
   @memory.note_clearing(town, par)
   if town == @page.number {
     @history = History.new(@page.puzzle)
-    @changed_at = @memory.changed_at(town)
+    @history_changed_at = @memory.latest_change_in(town)
     @notice = ""
     @tip = none
     @animation = Animation.at_rest(@history.present.game)

@@ -2,7 +2,8 @@
 part of app
 
 pub fn App.step(edit self, direction: Direction) {
-  claim @follows(old self)
+  claim @keeps_scores_and_other_towns_of(old self)
+  claim @remembers_any_change_since(old self)
 
   // After a win she can't slide. Before it, a key makes just the move that the rules give.
   claim if (old self).game().is_won() {
@@ -42,7 +43,8 @@ pub fn App.step(edit self, direction: Direction) {
 
 // Takes back the last move, or else the restart that began this attempt.
 pub fn App.undo(edit self) {
-  claim @follows(old self)
+  claim @keeps_scores_and_other_towns_of(old self)
+  claim @remembers_any_change_since(old self)
 
   claim if not (old self).game().moves.is_empty() {
     @game().past + [@game().position] == (old self).game().past
@@ -64,10 +66,13 @@ pub fn App.undo(edit self) {
 }
 
 pub fn App.restart(edit self) {
+  claim @keeps_scores_and_other_towns_of(old self)
+
+  // With no moves made, a restart only wipes out a tip.
   claim if (old self).game().moves.is_empty() {
-    @follows_by_tip(old self)
+    @remembers_tip_only_if_latest(old self)
   } else {
-    @follows(old self)
+    @remembers_any_change_since(old self)
   }
 
   claim @page == old @page

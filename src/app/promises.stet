@@ -8,38 +8,39 @@ spec fn App.is_remembered_by(self, memory: Memory) -> Bool {
 
 // Whether the attempt on the screen is the latest that this game knows of.
 spec fn App.is_up_to_date(self) -> Bool {
-  @changed_at == @memory.changed_at(@page.number) and match @memory.known.play(@page.number) {
-    some(play) => @history.has_moves_of(@page.puzzle, play.value)
-    none => @history.is_empty()
-  }
+  @history_changed_at == @memory.latest_change_in(@page.number)
+    and match @memory.known.play(@page.number) {
+      some(play) => @history.has_moves_of(@page.puzzle, play.value)
+      none => @history.is_empty()
+    }
 }
 
 spec fn App.is_unchanged_since(self, before: App) -> Bool {
-  @history == before.history and @changed_at == before.changed_at and @memory == before.memory
+  @history == before.history
+    and @history_changed_at == before.history_changed_at
+    and @memory == before.memory
 }
 
 // What every key in a town has to do: leave the other towns' attempts alone, and keep every score.
-spec fn App.keeps_the_rest_of(self, before: App) -> Bool {
+spec fn App.keeps_scores_and_other_towns_of(self, before: App) -> Bool {
   @memory.known.keeps_scores_of(before.memory.known) and every town: TownNumber {
     town == @page.number or @memory.known.play(town) == before.memory.known.play(town)
   }
 }
 
-// A move, an undo or a restart that changes the attempt makes it the latest, and it's remembered.
-spec fn App.follows(self, before: App) -> Bool {
-  @keeps_the_rest_of(before)
-    and ((@is_remembered_by(@memory) and @is_up_to_date()) or @is_unchanged_since(before))
+// Whether the attempt on the screen is now remembered as the latest, unless nothing has changed.
+spec fn App.remembers_any_change_since(self, before: App) -> Bool {
+  (@is_remembered_by(@memory) and @is_up_to_date()) or @is_unchanged_since(before)
 }
 
 // Giving a tip or wiping one out is remembered if the attempt is the latest. It never makes it the
 // latest, and leaves alone one that another game has changed since.
-spec fn App.follows_by_tip(self, before: App) -> Bool {
-  @keeps_the_rest_of(before)
-    and @changed_at == before.changed_at
-    and @memory.changed_at(@page.number) == before.memory.changed_at(@page.number)
+spec fn App.remembers_tip_only_if_latest(self, before: App) -> Bool {
+  @history_changed_at == before.history_changed_at
+    and @memory.latest_change_in(@page.number) == before.memory.latest_change_in(@page.number)
     and if before.is_up_to_date() {
-      (@is_remembered_by(@memory) and @is_up_to_date()) or @is_unchanged_since(before)
-    } else if before.changed_at != before.memory.changed_at(@page.number) {
+      @remembers_any_change_since(before)
+    } else if before.history_changed_at != before.memory.latest_change_in(@page.number) {
       @memory.known.play(@page.number) == before.memory.known.play(@page.number)
     }
 }

@@ -24,7 +24,7 @@ pub fn App.resume(take page: Page, take memory: Memory) -> App {
   history = History.replay(page.puzzle, play.value) else panic("it was just checked")
   var resumed = App {
     page,
-    changed_at: play.changed_at,
+    history_changed_at: play.changed_at,
     animation: Animation.at_rest(history.present.game),
     history,
     memory,
@@ -37,12 +37,18 @@ pub fn App.resume(take page: Page, take memory: Memory) -> App {
 // Call this after each change to the attempt's moves or restarts, and at no other time, or it could
 // replace a later attempt from another game.
 fn App.remember(edit self) {
-  claim @is_remembered_by(@memory) and @is_up_to_date() and @keeps_the_rest_of(old self)
+  claim @is_remembered_by(@memory)
+    and @is_up_to_date()
+    and @keeps_scores_and_other_towns_of(old self)
   claim if @game().is_won() { @has_scored_since(old @memory) }
-  claim identical(self, App { ..old self, memory: @memory, changed_at: @changed_at })
+  claim identical(self, App {
+    ..old self,
+    memory: @memory,
+    history_changed_at: @history_changed_at,
+  })
 
   @memory.note_play(@page, @history)
-  @changed_at = @memory.changed_at(@page.number)
+  @history_changed_at = @memory.latest_change_in(@page.number)
   @score_any_win()
 }
 

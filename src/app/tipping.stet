@@ -2,7 +2,8 @@
 part of app
 
 pub fn App.give_tip(edit self) {
-  claim @follows_by_tip(old self)
+  claim @keeps_scores_and_other_towns_of(old self)
+  claim @remembers_tip_only_if_latest(old self)
 
   // A tip loses no move, even one that another game has made.
   claim @keeps_moves_of(old self)
@@ -18,14 +19,15 @@ pub fn App.give_tip(edit self) {
 }
 
 fn App.set_tipped(edit self, is_tipped: Bool) {
-  claim @follows_by_tip(old self) and @keeps_moves_of(old self)
+  claim @keeps_scores_and_other_towns_of(old self)
+  claim @remembers_tip_only_if_latest(old self) and @keeps_moves_of(old self)
   claim identical(self, App { ..old self, history: @history, memory: @memory })
   claim @history.present == Attempt { ..old @history.present, is_tipped }
   claim @history.abandoned == old @history.abandoned
 
   if @history.present.is_tipped == is_tipped { return }
   @history.set_tipped(is_tipped)
-  @memory.note_tip(@page, @changed_at, is_tipped)
+  @memory.note_tip(@page, @history_changed_at, is_tipped)
 }
 
 // Asking again for a tip takes no search, even after the animation or a step that can't move her.
