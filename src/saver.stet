@@ -5,7 +5,7 @@ import tasks
 import ./app { App }
 import ./ledger { Contents }
 import ./memory { Memory }
-import ./store
+import ./store { Report }
 
 // How often it looks for something to save or to read. A move has to be safe within a second.
 const pace = 200ms
@@ -132,12 +132,10 @@ pub fn finish(edit app: App, folder: Path?) {
 
 // Reports what this game doesn't know yet, and returns whether the save worked.
 fn try_save(folder: Path?, memory: Memory, patience: Duration) -> Bool {
-  var found = Contents {}, is_saved = folder is not none
-  if folder is some(path) {
-    store.save(path, memory, edit found, patience) catch _ { is_saved = false }
-  }
-
-  found.entries.retain(entry => memory.known.lacks(entry))
-  Saver.report(found, is_failing: not is_saved)
+  var report = folder.map(path => store.save(path, memory, patience))
+    else Report { is_unsaved: true }
+  report.found.entries.retain(entry => memory.known.lacks(entry))
+  is_saved = not report.is_unsaved
+  Saver.report(report.found, is_failing: report.is_unsaved)
   is_saved
 }

@@ -29,23 +29,25 @@ fn winner_of_town_1() -> App {
 
 fn loaded() -> Progress { progress_of(load(home).entries) }
 
-fn save_to(folder: Path, memory: Memory) -> Contents {
-  var found = Contents {}
-  save(folder, memory, edit found)
-  found
+// Expects the save to work.
+fn save_at_home(memory: Memory) -> Contents {
+  report = save(home, memory, forever)
+  expect not report.is_unsaved
+  report.found
 }
 
-fn put_aside() -> List<List<u8>> { Fs.files.filter((path, _) => path != file).values() }
+fn files_put_aside() -> List<List<u8>> { Fs.files.filter((path, _) => path != file).values() }
 
 test "what's saved is loaded, and at first there's nothing" {
   expect load(home) == Contents {}
   game = winner_of_town_1()
-  expect not save_to(home, game.memory).is_damaged
-  expect loaded() == game.memory.known and put_aside().is_empty()
+  expect not save_at_home(game.memory).is_damaged
+  expect loaded() == game.memory.known and files_put_aside().is_empty()
 }
 
 test "a home folder that's missing isn't made" {
-  expect save_to("nowhere/.grit-sack", opened(1).memory) fails io.Error { reason: :missing, .. }
+  expect take_turn("nowhere/.grit-sack", forever) fails io.Error { reason: :missing, .. }
+  expect save("nowhere/.grit-sack", opened(1).memory, forever) == Report { is_unsaved: true }
   expect not io.exists("nowhere")
 }
 
@@ -57,7 +59,7 @@ test "a save keeps what another game has saved since, and the attempt that chang
   late.step(:down)
   elsewhere.step(:left)
   for game in each([early, late, elsewhere], [elsewhere, late, early]) {
-    _ = save_to(home, game.memory)
+    _ = save_at_home(game.memory)
   }
 
   expect opened(1).game() == late.game() and opened(3).game() == elsewhere.game()
@@ -67,11 +69,11 @@ test "a save keeps what another game has saved since, and the attempt that chang
 test "the game that played a town doesn't bring it back once another has cleared it" {
   var player = opened(3)
   player.step(:left)
-  _ = save_to(home, player.memory)
+  _ = save_at_home(player.memory)
   var clearer = opened(1)
   clearer.clear(3, par: 4)
-  for game in [clearer, player] { expect not save_to(home, game.memory).is_damaged }
-  expect opened(3).game().moves.is_empty() and put_aside().is_empty()
+  for game in [clearer, player] { expect not save_at_home(game.memory).is_damaged }
+  expect opened(3).game().moves.is_empty() and files_put_aside().is_empty()
 }
 
 type Deed = slide(Direction) | undo | restart | tip | clear | save | come_back
@@ -81,7 +83,7 @@ fn attempts_of(game: App) -> (List<Frozen<Attempt>>, List<Direction>) {
 }
 
 fn save_and_hear(edit game: App) {
-  game.hear(save_to(home, game.memory), is_unsaved: false, now: game.memory.now)
+  game.hear(save_at_home(game.memory), is_unsaved: false, now: game.memory.now)
 }
 
 // The model keeps a copy of the window whose attempt is the latest, and which windows show that.
@@ -123,7 +125,7 @@ test "whatever two games do in a town, its last move, undo, restart or clearing 
   }
 
   if is_saved_in_reverse { games.reverse() }
-  for game in games { _ = save_to(home, game.memory) }
+  for game in games { _ = save_at_home(game.memory) }
   expect opened(3).history == latest.history
 }
 
@@ -143,19 +145,19 @@ test "a tip loses no move, even if the clock has stopped" {
 }
 
 test "a damaged file is put aside once, and mended from what the game knows" {
-  _ = save_to(home, winner_of_town_1().memory)
+  _ = save_at_home(winner_of_town_1().memory)
   game = opened(2)
   Fs.files[file] = copy "rubbish".bytes
-  expect load(home).is_damaged and save_to(home, game.memory).is_damaged
-  expect not load(home).is_damaged and not save_to(home, game.memory).is_damaged
-  expect loaded() == game.memory.known and put_aside() == [copy "rubbish".bytes]
+  expect load(home).is_damaged and save_at_home(game.memory).is_damaged
+  expect not load(home).is_damaged and not save_at_home(game.memory).is_damaged
+  expect loaded() == game.memory.known and files_put_aside() == [copy "rubbish".bytes]
 }
 
 test "a file that can't be opened is moved aside" {
   Fs.files["{file}/inside"] = [7]
   game = winner_of_town_1()
-  expect load(home).is_damaged and save_to(home, game.memory).is_damaged
-  expect loaded() == game.memory.known and put_aside() == [[7]]
+  expect load(home).is_damaged and save_at_home(game.memory).is_damaged
+  expect loaded() == game.memory.known and files_put_aside() == [[7]]
 }
 
 test "a false best is put aside, and a game that hasn't tried it doesn't bring it back" {
@@ -164,20 +166,18 @@ test "a false best is put aside, and a game that hasn't tried it doesn't bring i
   Fs.files[file] = ledger.encode(forged).into_bytes()
   var winner = opened(18), bystander = opened(1)
   for direction in copy winner.page.puzzle.solution { winner.step(direction) }
-  expect save_to(home, winner.memory).is_damaged and not save_to(home, bystander.memory).is_damaged
+  expect save_at_home(winner.memory).is_damaged and not save_at_home(bystander.memory).is_damaged
   expect loaded().best(18) == winner.memory.known.best(18)
-  expect put_aside() == [ledger.encode(forged).into_bytes()]
+  expect files_put_aside() == [ledger.encode(forged).into_bytes()]
 }
 
 test "whatever fails during a save, no progress and no damaged line is lost" {
-  _ = save_to(home, winner_of_town_1().memory)
+  _ = save_at_home(winner_of_town_1().memory)
   damaged = concat(["rubbish\n", Fs.files[file]])
   io.save(file_in(home), damaged)
   var game = opened(3)
   game.step(:left)
-  simulate(() => sim.with_crashes(() => {
-    _ = save_to(home, game.memory) catch _ {}
-  }))
+  simulate(() => sim.with_crashes(() => { _ = save(home, game.memory, forever) }))
 
   Disk.restart(Sim.below(9))
   expect loaded().best(1) is some(best) and best.has_star
