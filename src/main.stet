@@ -35,7 +35,8 @@ SavingScreen is ScreenIo {
   }
 }
 
-// Runs the view until it ends, with the saver beside it.
+// Runs the view until it ends, with the saver beside it. The saver has to come first in the race,
+// since only that function can start a thread.
 fn play(start: App, folder: Path?) -> (App, ui.Ending) {
   (_, played) = tasks.race(
     () => saver.run(folder),
@@ -44,7 +45,9 @@ fn play(start: App, folder: Path?) -> (App, ui.Ending) {
       options = ui.Options { redraw_on: saver.news }
       ending = with ScreenIo = SavingScreen {} {
         ui.run(edit app, options, (edit draft, edit provider) => with ui.View = edit provider {
-          saver.around(edit draft, (edit current) => view.show(edit current))
+          saver.deliver_report(edit draft)
+          view.show(edit draft)
+          Saver.post(draft.memory)
         })
       }
 
@@ -79,7 +82,7 @@ pub fn main() -> u8 {
   options = cli.read<Options>("grit-sack") catch e { return cli.report(e) }
   folder = store.folder()
   var app = start(options.town, folder)
-  ending = with Saver = saver.Desk.new() {
+  ending = with Saver = saver.Desk.new(app.memory) {
     how = run_on_screen(edit app, folder) catch e {
       return io.report(1, "grit-sack: can't use the terminal: {e}")
     }

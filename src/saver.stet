@@ -31,31 +31,33 @@ const phase_changed = tasks.Notify.new()
 
 // What the game and the saver leave for each other.
 pub type Desk {
-  posted: Memory? = none,
-  found: Contents = Contents {},
-  is_failing: Bool = false,
+  // What's to be saved.
+  posted: Memory,
+  // All that the saves have found since the game last asked, and whether the latest one failed.
+  unheard: Report = Report {},
   phase: Phase = :working,
 }
 
 pub locked port Saver = Desk { post, posted, report, take_report, phase, set_phase }
 
-pub fn Desk.new() -> Desk { Desk {} }
+pub fn Desk.new(take memory: Memory) -> Desk { Desk { posted: memory } }
 
 fn Desk.post(edit self, memory: Memory) {
-  if @posted?.version != memory.version { @posted = memory }
+  if @posted.version != memory.version { @posted = memory }
 }
 
-fn Desk.posted(self) -> Memory? { @posted }
+fn Desk.posted(self) -> Memory { @posted }
 
-fn Desk.report(edit self, take found: Contents, is_failing: Bool) {
-  was_failing = replace(edit @is_failing, is_failing)
-  @found.entries.append(found.entries)
-  @found.is_damaged = @found.is_damaged or found.is_damaged
-  if @is_failing != was_failing or @found != Contents {} { news.wake_all() }
+fn Desk.report(edit self, take latest: Report) {
+  was_unsaved = replace(edit @unheard.is_unsaved, latest.is_unsaved)
+  edit found = @unheard.found
+  found.entries.append(latest.found.entries)
+  found.is_damaged = found.is_damaged or latest.found.is_damaged
+  if @unheard != Report { is_unsaved: was_unsaved } { news.wake_all() }
 }
 
-fn Desk.take_report(edit self) -> (Contents, Bool) {
-  (replace(edit @found, Contents {}), @is_failing)
+fn Desk.take_report(edit self) -> Report {
+  Report { found: replace(edit @unheard.found, Contents {}), is_unsaved: @unheard.is_unsaved }
 }
 
 fn Desk.phase(self) -> Phase { @phase }
@@ -65,21 +67,17 @@ fn Desk.set_phase(edit self, phase: Phase) {
   phase_changed.wake_all()
 }
 
-fn tell_news(edit app: App) {
-  (found, is_failing) = Saver.take_report()
-  app.hear(found, is_failing, Clock.now())
-}
-
-// Runs one pass of the view, with the latest news and the time, and posts what it changed.
-pub fn around(edit app: App, pass: fn(edit App)) {
-  tell_news(edit app)
-  pass(edit app)
-  Saver.post(app.memory)
+// Gives the game what the saver has found, and the time to stamp its next change with.
+pub fn deliver_report(edit app: App) {
+  report = Saver.take_report()
+  app.hear(report.found, report.is_unsaved, Clock.now())
 }
 
 // Saves until it's canceled. It has a thread of its own, so that a slow disk doesn't hold up the
 // keys, and a tip or a town that's being built doesn't hold up a save.
 pub fn run(folder: Path?) {
+  // Core 0 is the calling thread, which the view needs, so it takes a second core to get another.
+  // A task would share the view's thread, and `cores.compute` can't use files.
   cores.each(2, core => if core == 1 { keep_saving(folder) })
 }
 
@@ -97,28 +95,31 @@ pub fn rest_during<R: Owned>(suspend: fn() -> R) -> R? {
 data Mark { version: Int, file: system.Stat? }
 
 fn keep_saving(folder: Path?) {
-  var done: Mark? = none
+  var saved: Mark? = none
   loop {
     tasks.cancel_when(
-      () => while tasks.sleep(pace) is :woke { done = catch_up(folder, done, time_for_turn) },
+      () => while tasks.sleep(pace) is :woke { saved = catch_up(folder, saved, time_for_turn) },
       () => _ = phase_changed.wait_until(() => Saver.phase() is :winding_up),
     )
 
     if tasks.is_canceled() { return }
-    done = tasks.limit_waits(time_to_wind_up, () => catch_up(folder, done, forever))
+
+    // The patience covers only the wait for another game, and the limit covers the disk too.
+    saved = tasks.limit_waits(time_to_wind_up, () => catch_up(folder, saved, time_to_wind_up))
     Saver.set_phase(:resting)
     _ = phase_changed.wait_until(() => Saver.phase() is not :resting)
   }
 }
 
-// Saves if anything has changed since `done`, and returns none if that fails. A cancel or a time
-// limit ends it at once and frees the folder's lock, even if the disk is slow to answer.
-fn catch_up(folder: Path?, done: Mark?, patience: Duration) -> Mark? {
-  memory = try Saver.posted()
+// Saves if anything has changed since `saved`. Returns the new mark, or none if the save failed. A
+// cancel or a time limit ends it at once and frees the folder's lock, even if the disk is slow to
+// answer.
+fn catch_up(folder: Path?, saved: Mark?, patience: Duration) -> Mark? {
+  memory = Saver.posted()
   cores.without_blocking(() => {
     // This is read first, so that another game's save just after this one isn't missed.
     mark = Mark { version: memory.version, file: folder.map(it => store.stat(it)) else none }
-    if mark == done or try_save(folder, memory, patience) { some(mark) } else { none }
+    if mark == saved or save_and_report(folder, memory, patience) { some(mark) } else { none }
   }) catch _ {
     none
   }
@@ -126,16 +127,19 @@ fn catch_up(folder: Path?, done: Mark?, patience: Duration) -> Mark? {
 
 // Makes the last save, once `run` has ended, and tells the game of all that it hasn't heard yet.
 pub fn finish(edit app: App, folder: Path?) {
-  _ = try_save(folder, app.memory, time_for_last_turn)
-  tell_news(edit app)
+  _ = save_and_report(folder, app.memory, time_for_last_turn)
+  deliver_report(edit app)
 }
 
-// Reports what this game doesn't know yet, and returns whether the save worked.
-fn try_save(folder: Path?, memory: Memory, patience: Duration) -> Bool {
-  var report = folder.map(path => store.save(path, memory, patience))
-    else Report { is_unsaved: true }
+// Reports only what this game doesn't know yet. Returns whether the save worked.
+fn save_and_report(folder: Path?, memory: Memory, patience: Duration) -> Bool {
+  var report = if folder is some(path) {
+    store.save(path, memory, patience)
+  } else {
+    Report { is_unsaved: true }
+  }
+
   report.found.entries.retain(entry => memory.known.lacks(entry))
-  is_saved = not report.is_unsaved
-  Saver.report(report.found, is_failing: report.is_unsaved)
-  is_saved
+  Saver.report(report)
+  not report.is_unsaved
 }
