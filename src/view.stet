@@ -1,11 +1,11 @@
-// What the screen shows, and what each key does.
+// What the screen shows.
 import extra/term_ui as ui
-import extra/tui { Key, Run, Style }
+import extra/tui { Run, Style }
 import ./animation { slide_pace, walking_pace }
 import ./app { App }
 import ./art
 import ./board
-import ./grid { Direction }
+import ./controls
 import ./help
 
 const sidebar_columns = 24
@@ -16,72 +16,24 @@ const title_and_key_rows = 3
 const bold = Style { bold: true }
 const dim = Style { dim: true }
 
-table keys_for(direction: Direction) -> [Key; 3] {
-  :up    => [:up, :char('w'), :char('k')]
-  :down  => [:down, :char('s'), :char('j')]
-  :left  => [:left, :char('a'), :char('h')]
-  :right => [:right, :char('d'), :char('l')]
+// Runs one pass of the interface, which takes any key and then draws what's showing.
+pub fn show(edit app: App) {
+  controls.handle_keys(edit app)
+  if app.roster is not none {
+    show_warning(app)
+    if edit app.roster is some(roster) { roster.show() }
+  } else if app.is_help_open {
+    show_warning(app)
+    help.show()
+  } else {
+    ui.with_size((columns, rows) => screen(app, columns, rows))
+    animate(edit app)
+  }
 }
 
-pub fn show(edit app: App) {
-  if is_letter_pressed('q') { ui.quit() }
-  if app.roster is not none { return show_roster(edit app) }
-  if ui.is_pressed(:char('?')) or (app.is_help_open and ui.is_pressed(:escape)) {
-    app.is_help_open = not app.is_help_open
-  }
-
-  if app.is_help_open {
-    show_warning(app)
-    return help.show()
-  }
-
-  ui.with_size((columns, rows) => screen(app, columns, rows))
-  handle_keys(edit app)
+fn animate(edit app: App) {
   if app.is_gliding() and ui.every("slide", slide_pace) { app.glide_on() }
   if app.animation.is_anyone_walking() and ui.every("walk", walking_pace) { app.walk_neighbors() }
-}
-
-fn show_roster(edit app: App) {
-  show_warning(app)
-  edit roster = app.roster else return
-  roster.show()
-
-  // This sees every key, even one that the list's widget takes, or that nothing does.
-  ui.intercept_keys(event => {
-    if event is not :key(:char('x' | 'X'), :plain) { roster.is_asking = false }
-    false
-  })
-
-  if is_pressed(:up) { roster.move_up() }
-  if is_pressed(:down) { roster.move_down() }
-  if is_letter_pressed('x') { app.ask_or_clear() }
-  if ui.is_pressed(:enter) { app.go_to_chosen_town() }
-  if is_letter_pressed('m') or ui.is_pressed(:escape) { app.roster = none }
-}
-
-// A capital counts too, since Caps Lock may be on.
-fn is_letter_pressed(letter: Char) -> Bool {
-  ui.is_pressed(:char(letter)) or ui.is_pressed(:char(letter.upper_ascii()))
-}
-
-fn is_pressed(direction: Direction) -> Bool {
-  keys_for(direction).any(key => {
-    if key is :char(letter) { is_letter_pressed(letter) } else { ui.is_pressed(key) }
-  })
-}
-
-fn handle_keys(edit app: App) {
-  for direction in Direction.all {
-    if is_pressed(direction) { app.step(direction) }
-  }
-
-  if is_letter_pressed('u') or is_letter_pressed('z') or ui.is_pressed(:backspace) { app.undo() }
-
-  if is_letter_pressed('r') { app.restart() }
-  if is_letter_pressed('t') { app.give_tip() }
-  if is_letter_pressed('n') or (app.game().is_won() and ui.is_pressed(:enter)) { app.next_town() }
-  if is_letter_pressed('p') { app.previous_town() }
-  if is_letter_pressed('m') { app.open_roster() }
 }
 
 fn rows_for(words: Str, columns: Size) -> Size { tui.wrap([Run { text: words }], columns).size }
