@@ -26,7 +26,14 @@ pub fn show(edit app: App) {
     show_warning(app)
     help.show()
   } else {
-    ui.with_size((columns, rows) => screen(app, columns, rows))
+    ui.with_size((columns, rows) => {
+      if has_room_for_town(app, columns, rows) {
+        show_town(app, columns)
+      } else {
+        show_request(app, columns, rows)
+      }
+    })
+
     animate(edit app)
   }
 }
@@ -58,19 +65,33 @@ fn show_warning(app: App) {
   ui.text(warning(app), style: Style { color: :yellow }, align: :center)
 }
 
-fn screen(app: App, columns: Size, rows: Size) {
-  (board_columns, board_rows) = board.size(app.game().puzzle.town)
-  needed_columns = board_columns + sidebar_columns
-  fixed_rows = board_rows + title_and_key_rows
-  if columns < needed_columns
-      or rows < fixed_rows + message_rows(app, columns) + warning_rows(app, columns) {
-    needed_rows = fixed_rows + message_rows(app, needed_columns) + warning_rows(app, needed_columns)
-    request = "This town needs a window of {needed_columns} by {needed_rows}. Enlarge it, or press q to quit."
-    ui.text(request)
-    if rows >= rows_for(request, columns) + warning_rows(app, columns) { show_warning(app) }
-    return
-  }
+fn needed_columns(app: App) -> Size { board.size(app.game().puzzle.town).0 + sidebar_columns }
 
+// This depends on the width, since the advice and the warnings wrap.
+fn needed_rows(app: App, columns: Size) -> Size {
+  board_rows = board.size(app.game().puzzle.town).1
+  board_rows + title_and_key_rows + message_rows(app, columns) + warning_rows(app, columns)
+}
+
+fn has_room_for_town(app: App, columns: Size, rows: Size) -> Bool {
+  columns >= needed_columns(app) and rows >= needed_rows(app, columns)
+}
+
+// It counts the rows at the width that it asks for, and not at the present one, so that a window of
+// just that size is enough.
+fn request_for_room(app: App) -> Text {
+  columns = needed_columns(app)
+  "This town needs a window of {columns} by {needed_rows(app, columns)}. Enlarge it, or press q to quit."
+}
+
+fn show_request(app: App, columns: Size, rows: Size) {
+  request = request_for_room(app)
+  ui.text(request)
+  if rows >= rows_for(request, columns) + warning_rows(app, columns) { show_warning(app) }
+}
+
+fn show_town(app: App, columns: Size) {
+  (board_columns, board_rows) = board.size(app.game().puzzle.town)
   ui.label(
     "The Leaking Grit Sack · Town {app.page.number}: {app.page.name}",
     style: bold,
