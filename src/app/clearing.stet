@@ -28,11 +28,6 @@ pub fn App.ask_or_clear(edit self) {
   @clear(row.town, row.par)
 }
 
-// What any other key does, besides its own job.
-pub fn App.drop_question(edit self) {
-  if edit @roster is some(open) { open.is_asking = false }
-}
-
 // Forgets a town's moves, restarts and tip, but not its best, which nothing may take away. It's
 // given the par, since building the town would take a noticeable time.
 pub fn App.clear(edit self, town: TownNumber, par: Size) {
