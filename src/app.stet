@@ -64,7 +64,12 @@ pub fn App.new(take page: Page, take memory: Memory = Memory.new()) -> App {
 // The present attempt's game.
 pub fn App.game(self) -> read Game { @history.present.game }
 
-pub fn App.shown_position(self) -> read Position { @animation.shown_position(@game()) }
+pub fn App.shown_position(self) -> read Position {
+  claim result == @animation.shown_position(@game())
+
+  @animation.shown_position(@game())
+}
+
 pub fn App.shown_caretaker(self) -> Spot { @animation.shown_caretaker(@game()) }
 pub fn App.is_gliding(self) -> Bool { @animation.is_gliding() }
 
