@@ -69,6 +69,7 @@ pub fn Game.replay(take puzzle: Puzzle, moves: [Direction]) -> Game? {
 
   var played = Game.new(copy puzzle)
   for done, direction in moves {
+    // The moves so far give a real game, which is the beginning of any game that has them all.
     invariant played.is_played_by(puzzle, moves[..done])
     invariant every original: Game {
       if original.is_played_by(puzzle, moves) {
